@@ -1,0 +1,36 @@
+// The ruled page. Its squares are numbered from 0, in reading order.
+
+pub const columns = 18
+pub const lines = 7
+pub const squares = columns * lines
+
+pub type Letter = u8 where 'a' <= it <= 'z'
+
+pub fn line_of(square: Int) -> Int { square / columns }
+
+pub fn column_of(square: Int) -> Int { square % columns }
+
+pub fn start_of_next_line(square: Int) -> Int { (line_of(square) + 1) * columns }
+
+// A word on the page, with one letter in each square from `start` on.
+pub data Word { start: Int, text: Text }
+
+// A word that's too long for the rest of its line moves whole to the next.
+pub fn place(text: Str, from: Int) -> Word {
+  fits = column_of(from) + text.size <= columns
+  Word { start: if fits { from } else { start_of_next_line(from) }, text }
+}
+
+// The square just past the last letter.
+pub fn Word.end(self) -> Int { @start + @text.size }
+
+// Where the next word starts. That's after one space, unless this word fills its line.
+pub fn Word.next_start(self) -> Int {
+  if column_of(@end()) == 0 { @end() } else { @end() + 1 }
+}
+
+pub fn Word.is_on_one_line(self) -> Bool {
+  0 <= @start < @end() and line_of(@start) == line_of(@end() - 1)
+}
+
+pub fn Word.covers(self, square: Int) -> Bool { @start <= square < @end() }

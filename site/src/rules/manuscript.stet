@@ -1,0 +1,77 @@
+// One page of writing. Only this file can change one, so its claims hold everywhere.
+import ./grid { Letter, Word, column_of, columns, place, squares, start_of_next_line }
+import ./lexicon
+
+// Why the quill wouldn't do as it was asked.
+pub type Refusal = no_room | no_word | unlisted | empty_line
+
+pub type Manuscript {
+  pub readonly written: List<Word> = [],
+  // The first square that's still open. Everything before it is settled.
+  pub readonly quill: Int = 0,
+  // The letters of the word being typed, which can still be taken back.
+  pub readonly typed: Text = "",
+}
+  claim 0 <= @quill <= squares
+  // Only listed words are written, and none is split across lines.
+  claim every word in @written {
+    lexicon.is_listed(word.text) and word.is_on_one_line() and word.next_start() <= @quill
+  }
+  claim every i in 1..@written.size { can_follow(@written[i - 1], @written[i].start) }
+  claim if @written.last() is some(last) { can_follow(last, @quill) } else { @quill == 0 }
+  // The word being typed is on the page, and it isn't split either.
+  claim @typed.size <= columns and place(@typed, @quill).end() <= squares
+
+// Two words have either exactly one space or one line break between them.
+spec fn can_follow(word: Word, start: Int) -> Bool {
+  start == start_of_next_line(word.start)
+    or (start == word.end() + 1 and start < start_of_next_line(word.start))
+}
+
+pub fn Manuscript.new() -> Manuscript { Manuscript {} }
+
+pub fn Manuscript.is_full(self) -> Bool { @quill == squares }
+
+// The word being typed, where it would be written.
+pub fn Manuscript.draft(self) -> Word {
+  claim @typed.is_empty() or result.is_on_one_line()
+
+  place(@typed, @quill)
+}
+
+pub fn Manuscript.type_letter(edit self, letter: Letter) { @retype("{@typed}{Char(letter)}") }
+
+// Replaces the word being typed.
+pub fn Manuscript.retype(edit self, text: Str) {
+  claim identical(self, Manuscript { ..old self, typed: @typed })
+  claim @typed == if fails { old @typed } else { text }
+
+  if text.size > columns or place(text, @quill).end() > squares { fail Refusal.no_room }
+  @typed = text
+}
+
+pub fn Manuscript.erase_letter(edit self) { @typed = @typed.first_bytes(max(@typed.size - 1, 0)) }
+
+pub fn Manuscript.erase_word(edit self) { @typed = "" }
+
+// Writes the word being typed for good, with its space.
+pub fn Manuscript.ink_word(edit self) {
+  claim succeeds == (old @typed != "" and lexicon.is_listed(old @typed))
+  claim if fails { identical(self, old self) } else { @written == old @written + [old @draft()] }
+
+  if @typed.is_empty() { fail Refusal.no_word }
+  if not lexicon.is_listed(@typed) { fail Refusal.unlisted }
+  word = @draft()
+  @quill = word.next_start()
+  @typed = ""
+  @written.push(word)
+}
+
+// Inks the word being typed, if there is one, and leaves the rest of its line empty.
+pub fn Manuscript.break_line(edit self) {
+  claim if fails { identical(self, old self) } else { column_of(@quill) == 0 }
+
+  if @typed.is_empty() and column_of(@quill) == 0 { fail Refusal.empty_line }
+  if not @typed.is_empty() { @ink_word() }
+  if column_of(@quill) != 0 { @quill = start_of_next_line(@quill) }
+}

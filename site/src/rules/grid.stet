@@ -12,6 +12,9 @@ pub fn column_of(square: Int) -> Int { square % columns }
 
 pub fn start_of_next_line(square: Int) -> Int { (line_of(square) + 1) * columns }
 
+// A letter that the cat has left in a square.
+pub data Print { square: Int, letter: Letter }
+
 // A word on the page, with one letter in each square from `start` on.
 pub data Word { start: Int, text: Text }
 
@@ -34,3 +37,12 @@ pub fn Word.is_on_one_line(self) -> Bool {
 }
 
 pub fn Word.covers(self, square: Int) -> Bool { @start <= square < @end() }
+
+pub fn Word.absorbs(self, print: Print) -> Bool {
+  @covers(print.square) and @text[print.square - @start] == print.letter
+}
+
+// Whether this word would put a wrong letter on the print, or its space.
+pub fn Word.blots(self, print: Print) -> Bool {
+  @start <= print.square < @next_start() and not @absorbs(print)
+}

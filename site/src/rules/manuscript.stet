@@ -1,9 +1,14 @@
 // One page of writing. Only this file can change one, so its claims hold everywhere.
-import ./grid { Letter, Word, column_of, columns, place, squares, start_of_next_line }
+import ./fair_play
+import ./grid {
+  Letter, Print, Word, column_of, columns, line_of, place, squares, start_of_next_line,
+}
 import ./lexicon
 
 // Why the quill wouldn't do as it was asked.
 pub type Refusal = no_room | no_word | unlisted | empty_line
+
+pub type Fate = waiting | gilded | blotted
 
 pub type Manuscript {
   pub readonly written: List<Word> = [],
@@ -11,6 +16,7 @@ pub type Manuscript {
   pub readonly quill: Int = 0,
   // The letters of the word being typed, which can still be taken back.
   pub readonly typed: Text = "",
+  pub readonly prints: List<Print> = [],
 }
   claim 0 <= @quill <= squares
   // Only listed words are written, and none is split across lines.
@@ -21,6 +27,11 @@ pub type Manuscript {
   claim if @written.last() is some(last) { can_follow(last, @quill) } else { @quill == 0 }
   // The word being typed is on the page, and it isn't split either.
   claim @typed.size <= columns and place(@typed, @quill).end() <= squares
+  // Each print has a square to itself.
+  claim every print in @prints { 0 <= print.square < squares }
+  claim every i in 0..@prints.size {
+    every earlier in 0..i { @prints[earlier].square != @prints[i].square }
+  }
 
 // Two words have either exactly one space or one line break between them.
 spec fn can_follow(word: Word, start: Int) -> Bool {
@@ -74,4 +85,71 @@ pub fn Manuscript.break_line(edit self) {
   if @typed.is_empty() and column_of(@quill) == 0 { fail Refusal.empty_line }
   if not @typed.is_empty() { @ink_word() }
   if column_of(@quill) != 0 { @quill = start_of_next_line(@quill) }
+}
+
+pub fn Manuscript.fate(self, print: Print) -> Fate {
+  claim (result == :gilded) == any word in @written {
+    word.covers(print.square) and word.text[print.square - word.start] == print.letter
+  }
+
+  claim (result == :waiting) == (print.square >= @quill)
+
+  if print.square >= @quill { return :waiting }
+  if @written.any(word => word.absorbs(print)) { :gilded } else { :blotted }
+}
+
+// The prints that have this fate, in reading order.
+pub fn Manuscript.prints_that_are(self, fate: Fate) -> List<Print> {
+  @prints.filter(print => @fate(print) == fate).sorted_by(print => print.square)
+}
+
+// Adds a print if that's fair, and returns whether it did. The cat has to bring the evidence: a
+// plan of words that would absorb every print on the line.
+pub fn Manuscript.stamp(edit self, print: Print, plan: [Word]) -> Bool {
+  claim identical(self, Manuscript { ..old self, prints: @prints })
+  claim @prints == if result { old @prints + [print] } else { old @prints }
+
+  // The plan is listed words, a space apart, that carry on from the writing and stay on the line.
+  spec line = line_of(print.square)
+  claim if result {
+    plan.size > 0
+      and plan[0].start == max(@draft().start, line * columns)
+      and (line != line_of(@draft().start) or plan[0].text.starts_with(@typed))
+  }
+
+  claim if result {
+    every i in 1..plan.size { plan[i].start == plan[i - 1].end() + 1 }
+  }
+
+  claim if result {
+    every word in plan {
+      lexicon.is_listed(word.text) and word.end() <= (line + 1) * columns
+    }
+  }
+
+  // With the words that are already written, it absorbs all of that line's prints.
+  claim if result {
+    every other in @prints {
+      line_of(other.square) != line
+        or (any word in @written { word.absorbs(other) })
+        or (any word in plan { word.absorbs(other) })
+    }
+  }
+
+  // The paw touches no writing, nor the word being typed, however that word is finished.
+  claim if result {
+    every word in @written { not word.covers(print.square) }
+  }
+
+  claim if result { not @draft().covers(print.square) }
+  claim if result and @typed != "" {
+    every text in lexicon.words {
+      not text.starts_with(@typed) or print.square > place(text, @quill).end()
+    }
+  }
+
+  if not fair_play.is_clear(self, print.square) { return false }
+  if not fair_play.is_rescue(self, print, plan) { return false }
+  @prints.push(print)
+  true
 }

@@ -1,0 +1,51 @@
+import ./helpers { page_after }
+
+type Column = Int where 0 <= it < columns
+
+// A slow model, which works forward through all the squares at which a word could start.
+fn can_absorb(prints: [Print]) -> Bool {
+  var starts = Set.of([0])
+  for start in 0..columns {
+    if not starts.has(start) { continue }
+    for text in lexicon.words {
+      word = Word { start, text }
+      if word.end() <= columns and not prints.any(print => word.blots(print)) {
+        starts.add(word.end() + 1)
+      }
+    }
+  }
+
+  starts.any(start => prints.all(print => print.square < start))
+}
+
+test "a plan is found whenever there is one, and it passes the check" (
+  first: (Column, Letter),
+  second: (Column, Letter),
+  third: (Column, Letter),
+) {
+  set_time_limit(120s)
+  letters = Map.of([first, second, third], pair => pair)
+  prints = letters.map((square, letter) => Print { square, letter })
+  found = find_plan(Manuscript(), 0, prints)
+  expect (found is not none) == can_absorb(prints)
+  if found is some(plan) {
+    expect prints.all(print => fair_play.is_rescue(Manuscript(), print, plan))
+  }
+}
+
+test "a short word now rescues a Q later" {
+  prints = [Print { square: 7, letter: 'q' }, Print { square: 10, letter: 'z' }]
+  expect find_plan(page_after("the "), 0, prints)?.first()?.text.size == 2
+  expect find_plan(page_after("the a "), 0, prints) is none
+}
+
+test "no word ends in Q, so the last square can't have one" {
+  expect find_plan(Manuscript(), 0, [Print { square: 17, letter: 'q' }]) is none
+  expect find_plan(Manuscript(), 0, [Print { square: 17, letter: 'x' }]) is not none
+}
+
+test "a plan finishes the word being typed" {
+  prints = [Print { square: 4, letter: 'a' }]
+  expect find_plan(page_after("zeb"), 0, prints)?.first()?.text.starts_with("zebra") == true
+  expect find_plan(page_after("zep"), 0, prints) is none
+}

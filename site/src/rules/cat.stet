@@ -1,0 +1,120 @@
+// How the cat gets about. It leaps from the bottom margin, and lands with all four paws in one
+// square, so the only squares that it touches are those where it leaves a print.
+import random { Rng }
+import ./folios { Folio }
+import ./grid { column_of, line_of }
+import ./manuscript { Manuscript }
+import ./mischief { Step }
+
+// The cat allows itself one more print each time that this many seconds pass without a word.
+const patience = 15.0
+const most_extra_prints = 2
+
+// A place on the page, which may be between squares or in the margin.
+pub data Spot { column: F64, line: F64 }
+
+pub const ink_puddle = Spot { column: 14.5, line: 8.35 }
+
+pub type Activity = resting | crouching | pouncing(Step) | perching | leaving
+
+table seconds_for(activity: Activity) -> F64 {
+  :resting     => 0.4
+  :crouching   => 0.5
+  :pouncing(_) => 0.55
+  :perching    => 0.45
+  :leaving     => 0.6
+}
+
+pub type Cat {
+  pub readonly activity: Activity = :resting,
+  // These are the ends of its latest leap.
+  pub readonly from: Spot = ink_puddle,
+  pub readonly to: Spot = ink_puddle,
+  elapsed: F64 = 0.0,
+  seconds_ignored: F64 = 0.0,
+  folio: Folio,
+  rng: Rng,
+}
+
+pub fn Cat.new(folio: Folio, seed: Int) -> Cat { Cat { folio, rng: random.new(seed) } }
+
+// How much of its activity is done, from 0 to 1.
+pub fn Cat.progress(self) -> F64 { min(@elapsed / seconds_for(@activity), 1.0) }
+
+pub fn Cat.is_airborne(self) -> Bool { @activity is :pouncing(_) | :leaving }
+
+// The place that it's on, or above.
+pub fn Cat.spot(self) -> Spot {
+  if not @is_airborne() { return @to }
+  Spot {
+    column: @from.column + (@to.column - @from.column) * @progress(),
+    line: @from.line + (@to.line - @from.line) * @progress(),
+  }
+}
+
+// Lets time pass, and returns whether the cat made a print.
+pub fn Cat.advance(edit self, edit page: Manuscript, seconds: F64) -> Bool {
+  claim page.written == old page.written and page.typed == old page.typed
+
+  @elapsed += seconds
+  @seconds_ignored += seconds
+  if @progress() < 1.0 { return false }
+  match copy @activity {
+    :resting => @begin(if @next_step(page) is none { :resting } else { :crouching })
+    :crouching | :perching => @leap(page)
+    :leaving => @begin(:resting)
+    :pouncing(step) => {
+      if page.stamp(step.print, step.plan) {
+        @begin(:perching)
+        return true
+      }
+
+      @leap(page)
+    }
+  }
+
+  false
+}
+
+// Call this whenever the writing changes. If the cat's step is no longer fair, it twists in the
+// air.
+pub fn Cat.notice_writing(edit self, page: Manuscript) {
+  :pouncing(step) = copy @activity else return
+  if mischief.step_for(page, step.print) is some(replanned) {
+    @activity = :pouncing(replanned)
+  } else {
+    @leap(page)
+  }
+}
+
+pub fn Cat.notice_word(edit self) { @seconds_ignored = 0.0 }
+
+fn Cat.next_step(edit self, page: Manuscript) -> Step? {
+  // Someone who hasn't begun may still be reading the instructions.
+  extra = if page.written.is_empty() {
+    0
+  } else {
+    (@seconds_ignored / patience).floor().to_int_clamped(0, most_extra_prints)
+  }
+
+  if page.prints_that_are(:waiting).size >= @folio.at_once + extra { return none }
+  mischief.choose_step(page, @folio.letters, edit @rng)
+}
+
+// Sets off for the next print, or for the margin if there isn't one.
+fn Cat.leap(edit self, page: Manuscript) {
+  @from = @spot()
+  if @next_step(page) is some(step) {
+    square = step.print.square
+    @to = Spot { column: F64(column_of(square)), line: F64(line_of(square)) }
+    @begin(:pouncing(step))
+  } else {
+    @to = ink_puddle
+    @begin(if @from == ink_puddle { :resting } else { :leaving })
+  }
+}
+
+fn Cat.begin(edit self, take activity: Activity) {
+  @activity = activity
+  @elapsed = 0.0
+}

@@ -1,0 +1,59 @@
+import ./helpers { page_after, press }
+
+fn wait(edit cat: Cat, edit page: Manuscript, seconds: Int) {
+  for _ in 0..seconds * 20 { _ = cat.advance(edit page, 0.05) }
+}
+
+test "the cat makes its first prints, and then waits for the scribe to begin" (folio: Folio) {
+  var cat = Cat(folio, 1), page = Manuscript()
+  wait(edit cat, edit page, 60)
+  expect page.prints.size == folio.at_once
+  expect page.prints.all(print => folio.letters.bytes.has(print.letter))
+  expect cat.activity == :resting and cat.spot() == ink_puddle
+}
+
+test "a scribe who dawdles gets up to two more prints" {
+  var cat = Cat(:lauds, 1), page = page_after("the ")
+  wait(edit cat, edit page, 14)
+  expect page.prints.size == 2
+  cat.notice_word()
+  wait(edit cat, edit page, 14)
+  expect page.prints.size == 2
+  wait(edit cat, edit page, 4)
+  expect page.prints.size == 3
+  wait(edit cat, edit page, 100)
+  expect page.prints.size == 4
+}
+
+test "the cat stands on the square that it stamps" {
+  seed = each(0..10)
+  var cat = Cat(:lauds, seed), page = Manuscript()
+  while not cat.advance(edit page, 0.05) {}
+  expect cat.spot().line * 18.0 + cat.spot().column == F64(page.prints[0].square)
+}
+
+test "the cat turns in the air if the writing reaches its square" {
+  seed = each(0..10)
+  var cat = Cat(:lauds, seed), page = Manuscript()
+  wait(edit cat, edit page, 1)
+  expect cat.is_airborne()
+  (above, target) = (cat.spot(), cat.to)
+  press(edit page, "a/a/qu")
+  cat.notice_writing(page)
+  expect cat.spot() == above and cat.to != target
+}
+
+test "even a cat that isn't told of the writing can't land on it" {
+  seed = each(0..10)
+  var cat = Cat(:lauds, seed), page = Manuscript()
+  wait(edit cat, edit page, 1)
+  press(edit page, "a/question")
+  wait(edit cat, edit page, 10)
+  expect page.prints.size == 2 and page.prints.all(print => print.square > 26)
+}
+
+test "the cat leaves a full page alone" {
+  var cat = Cat(:matins, 1), page = page_after("a/a/a/a/a/a/a/")
+  wait(edit cat, edit page, 10)
+  expect page.prints.is_empty() and cat.activity == :resting
+}

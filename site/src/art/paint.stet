@@ -1,0 +1,46 @@
+// The pigments, and the strokes that all of the drawings share.
+import browser
+import math { tau }
+import ./layout { Point }
+
+pub type Pen = CanvasRenderingContext2D
+
+pub const ink = "#2e1d14"
+pub const wet_ink = "#1f4694"
+pub const vellum = "#f5e8c8"
+pub const gold = "#d9a326"
+pub const pale_gold = "#ffe596"
+pub const vermilion = "#b8301f"
+pub const lapis = "#24479b"
+pub const verdigris = "#2c7050"
+
+// Begins drawing around a point. Follow it with `pen.restore()`.
+pub fn enter(pen: Pen, origin: Point, scale: F64 = 1.0, angle: F64 = 0.0) {
+  pen.save()
+  pen.translate(origin.x, origin.y)
+  pen.rotate(angle)
+  pen.scale(scale, scale)
+}
+
+pub fn oval(pen: Pen, color: Str, center: Point, across: F64, down: F64, angle: F64 = 0.0) {
+  pen.fill_style = color
+  pen.begin_path()
+  pen.ellipse(center.x, center.y, across, down, angle, 0, tau)
+  pen.fill()
+}
+
+pub fn dot(pen: Pen, color: Str, center: Point, radius: F64) {
+  oval(pen, color, center, radius, radius)
+}
+
+// A path is written as it is in SVG.
+pub fn fill(pen: Pen, color: Str, path: Str) {
+  pen.fill_style = color
+  pen.fill(Path2D(path))
+}
+
+pub fn stroke(pen: Pen, color: Str, thickness: F64, path: Str) {
+  pen.stroke_style = color
+  pen.line_width = thickness
+  pen.stroke(Path2D(path))
+}

@@ -1,0 +1,24 @@
+// The words on the page, and the square where the next letter goes.
+import browser
+import ../rules/grid { Word, squares }
+import ../rules/manuscript { Manuscript }
+import ./layout { center_of, square_size }
+import ./paint { Pen }
+import ./script
+
+pub fn draw_word(pen: Pen, color: Str, word: Word) {
+  for i, letter in word.text.bytes {
+    script.draw_letter(pen, color, letter, center_of(word.start + i), square_size)
+  }
+}
+
+pub fn draw_cursor(pen: Pen, page: Manuscript, time: F64) {
+  square = page.draft().end()
+  if square >= squares { return }
+  half = square_size / 2.0
+  paint.enter(pen, center_of(square))
+  pen.fill_style = "rgb(36 71 155 / {0.13 + 0.06 * (time * 4.0).sin()})"
+  pen.fill_rect(-half, -half, square_size, square_size)
+  paint.stroke(pen, paint.wet_ink, 3.0, "M{2.0 - half} {half}H{half - 2.0}")
+  pen.restore()
+}

@@ -1,10 +1,9 @@
 // The canvas, and the loop that keeps it painted.
 import browser
-import ./art/layout { point }
+import ./art/layout
 import ./art/paint { Pen }
 import ./art/parchment
-import ./art/script
-import ./art/writing
+import ./art/scene
 import ./game
 
 pub view Easel() {
@@ -39,7 +38,7 @@ fn animate(canvas: HTMLCanvasElement) {
 
     pen.clear_rect(0, 0, layout.width, layout.height)
     pen.draw_image(blank, 0, 0, layout.width, layout.height)
-    draw_game(pen)
+    scene.draw(pen)
   }
 }
 
@@ -50,16 +49,4 @@ fn resize(pen: Pen, width: F64) {
   pen.scale(scale, scale)
   pen.line_cap = :round
   pen.line_join = :round
-}
-
-fn draw_game(pen: Pen) {
-  title = "The hour of {game.folio.title}"
-  script.draw_heading(pen, paint.vermilion, title, point(layout.width / 2.0, 64.0), 48.0)
-  writing.draw_cursor(pen, game.page, game.time)
-  for word in game.page.written { writing.draw_word(pen, paint.ink, word) }
-  writing.draw_word(
-    pen,
-    if game.is_misspelled { paint.vermilion } else { paint.wet_ink },
-    game.page.draft(),
-  )
 }

@@ -1,6 +1,7 @@
 // The state of the game, and what the player can do to it.
+import ./rules/cat { Cat }
 import ./rules/folios { Folio }
-import ./rules/grid { Letter }
+import ./rules/grid { Letter, Print }
 import ./rules/lexicon
 import ./rules/manuscript { Manuscript, Refusal }
 
@@ -8,6 +9,7 @@ pub type Move = letter(Letter) | space | line_break | erase_letter | erase_word
 
 pub var folio = Folio.lauds
 pub var page = Manuscript()
+pub var cat = new_cat(:lauds)
 
 // What the page has to say about the latest move.
 pub var remark = ""
@@ -15,14 +17,37 @@ pub var remark = ""
 // The seconds for which the game has run.
 pub var time = 0.0
 
+// When the print in each square was stamped, gilded or blotted.
+var changed_at = Map<Int, F64>()
+
 pub live is_misspelled = lexicon.starting_with(@page.typed).is_empty()
 
-pub fn advance(seconds: F64) { @time += seconds }
+fn new_cat(chosen: Folio) -> Cat { Cat(chosen, Random.below(1_000_000_000)) }
+
+pub fn age_of(print: Print) -> F64 { @time - (@changed_at.get(print.square) else 0.0) }
+
+pub fn advance(seconds: F64) {
+  @time += seconds
+  print = @cat.advance(edit @page, seconds) else return
+  @changed_at[print.square] = @time
+}
 
 pub fn play(move: Move) {
   if @page.is_full() { return }
   @remark = ""
+  waiting = @page.prints_that_are(:waiting)
+  quill = @page.quill
   apply(move) catch refusal { @remark = explain(refusal) }
+  @cat.notice_writing(@page)
+  if @page.quill > quill {
+    settle(waiting.filter(print => @page.fate(print) != :waiting))
+  }
+}
+
+// The quill has moved on, past these prints.
+fn settle(passed: [Print]) {
+  @cat.notice_word()
+  for print in passed { @changed_at[print.square] = @time }
 }
 
 fn apply(move: Move) {

@@ -1,5 +1,5 @@
 // What the page tests share.
-import test_tabs { BrowserTab, css, open_tab }
+import test_tabs { BrowserTab, css, open_tab, wait }
 
 pub fn open_game() -> BrowserTab {
   tab = open_tab("/")
@@ -20,3 +20,12 @@ pub fn type_keys(tab: BrowserTab, keys: Str) {
 }
 
 pub fn text_of(tab: BrowserTab, selector: Str) -> Text { tab.texts(css(selector)).join("|") }
+
+// A test's random numbers are always the same. The cat begins with an A in square 6 of the first
+// line and an L in square 12, which "the cat is lazy" happens to absorb.
+pub fn open_with_prints() -> BrowserTab {
+  tab = open_game()
+  wait(5s)
+  expect text_of(tab, "#prints-waiting li") == "A at line 1, square 6|L at line 1, square 12"
+  tab
+}

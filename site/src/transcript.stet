@@ -1,6 +1,7 @@
 // What the canvas shows, in words, for someone who uses a screen reader.
 import ./game
 import ./rules/grid { column_of, line_of, lines }
+import ./rules/manuscript { Fate }
 
 pub view Transcript() {
   <section class="sr-only" aria-label="Transcript">
@@ -12,6 +13,13 @@ pub view Transcript() {
     </ol>
     if not game.page.is_full() {
       <p id="draft">"Typing “{game.page.typed}” at {position(game.page.draft().start)}"</p>
+    }
+    for fate in Fate.all {
+      <ul id="prints-{fate.name}" aria-label="Prints that are {fate.name}">
+        for print in game.page.prints_that_are(fate) key print.square {
+          <li>"{print.name()} at {position(print.square)}"</li>
+        }
+      </ul>
     }
   </section>
 }

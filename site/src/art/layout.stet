@@ -1,4 +1,5 @@
 // Where things are in the picture, whose units don't depend on the size of the screen.
+import math { tau }
 import ../rules/grid { column_of, columns, line_of }
 
 pub const width = 1000.0
@@ -22,4 +23,11 @@ pub fn center_of(square: Int) -> Point { center_at(F64(column_of(square)), F64(l
 // The point that's this share of the way to another.
 pub fn Point.toward(self, other: Point, share: F64) -> Point {
   point(@x + (other.x - @x) * share, @y + (other.y - @y) * share)
+}
+
+pub const origin = point(0.0, 0.0)
+
+// A point on a circle round the origin. `turn` goes from 0 to 1.
+pub fn polar(radius: F64, turn: F64) -> Point {
+  point(radius * (turn * tau).cos(), radius * (turn * tau).sin())
 }

@@ -1,7 +1,7 @@
 // The pigments, and the strokes that all of the drawings share.
 import browser
 import math { tau }
-import ./layout { Point }
+import ./layout { Point, origin, polar }
 
 pub type Pen = CanvasRenderingContext2D
 
@@ -15,9 +15,9 @@ pub const lapis = "#24479b"
 pub const verdigris = "#2c7050"
 
 // Begins drawing around a point. Follow it with `pen.restore()`.
-pub fn enter(pen: Pen, origin: Point, scale: F64 = 1.0, angle: F64 = 0.0) {
+pub fn enter(pen: Pen, center: Point, scale: F64 = 1.0, angle: F64 = 0.0) {
   pen.save()
-  pen.translate(origin.x, origin.y)
+  pen.translate(center.x, center.y)
   pen.rotate(angle)
   pen.scale(scale, scale)
 }
@@ -43,4 +43,18 @@ pub fn stroke(pen: Pen, color: Str, thickness: F64, path: Str) {
   pen.stroke_style = color
   pen.line_width = thickness
   pen.stroke(Path2D(path))
+}
+
+pub fn flower(pen: Pen, color: Str, center: Point, radius: F64) {
+  enter(pen, center, scale: radius, angle: center.y)
+  for i in 0..5 { dot(pen, color, polar(0.6, F64(i) / 5.0), 0.4) }
+  dot(pen, pale_gold, origin, 0.36)
+  dot(pen, gold, origin, 0.2)
+  pen.restore()
+}
+
+// Goes from 0 to 1 as `progress` does, but overshoots a little on the way.
+pub fn spring(progress: F64) -> F64 {
+  left = progress.clamp(0.0, 1.0) - 1.0
+  1.0 + left * left * (3.0 * left + 2.0)
 }

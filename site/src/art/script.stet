@@ -25,8 +25,6 @@ pub fn draw_letter(pen: Pen, color: Str, letter: u8, center: Point, size: F64, w
   pen.restore()
 }
 
-pub fn capital(letter: u8) -> u8 { letter - 'a' + 'A' }
-
 // Draws a line of text that isn't on the grid, so its narrow letters can sit closer together.
 pub fn draw_heading(pen: Pen, color: Str, text: Str, center: Point, size: F64) {
   var x = center.x - size * text.bytes.sum(advance) / 2.0

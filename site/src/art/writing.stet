@@ -1,6 +1,6 @@
 // The words on the page, and the square where the next letter goes.
 import browser
-import ../rules/grid { Word, squares }
+import ../rules/grid { Word, line_of, squares }
 import ../rules/manuscript { Manuscript }
 import ./layout { center_of, square_size }
 import ./paint { Pen }
@@ -21,4 +21,19 @@ pub fn draw_cursor(pen: Pen, page: Manuscript, time: F64) {
   pen.fill_rect(-half, -half, square_size, square_size)
   paint.stroke(pen, paint.wet_ink, 3.0, "M{2.0 - half} {half}H{half - 2.0}")
   pen.restore()
+}
+
+// Numbers the empty squares before the line's next print, to save the player from counting them.
+pub fn draw_count(pen: Pen, page: Manuscript) {
+  draft = page.draft()
+  next =
+    page.prints_that_are(:waiting).first_where(print => print.square >= draft.end()) else return
+  if line_of(next.square) != line_of(draft.start) { return }
+  pen.font = "italic 17px Georgia, serif"
+  pen.text_align = :center
+  pen.fill_style = "rgb(120 80 45 / 0.6)"
+  for square in draft.end()..next.square {
+    center = center_of(square)
+    pen.fill_text("{square - draft.start + 1}", center.x, center.y + 6.0)
+  }
 }

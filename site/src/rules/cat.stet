@@ -2,7 +2,7 @@
 // square, so the only squares that it touches are those where it leaves a print.
 import random { Rng }
 import ./folios { Folio }
-import ./grid { column_of, line_of }
+import ./grid { Print, column_of, line_of }
 import ./manuscript { Manuscript }
 import ./mischief { Step }
 
@@ -52,13 +52,13 @@ pub fn Cat.spot(self) -> Spot {
   }
 }
 
-// Lets time pass, and returns whether the cat made a print.
-pub fn Cat.advance(edit self, edit page: Manuscript, seconds: F64) -> Bool {
+// Lets time pass, and returns the print that the cat made, if any.
+pub fn Cat.advance(edit self, edit page: Manuscript, seconds: F64) -> Print? {
   claim page.written == old page.written and page.typed == old page.typed
 
   @elapsed += seconds
   @seconds_ignored += seconds
-  if @progress() < 1.0 { return false }
+  if @progress() < 1.0 { return none }
   match copy @activity {
     :resting => @begin(if @next_step(page) is none { :resting } else { :crouching })
     :crouching | :perching => @leap(page)
@@ -66,14 +66,14 @@ pub fn Cat.advance(edit self, edit page: Manuscript, seconds: F64) -> Bool {
     :pouncing(step) => {
       if page.stamp(step.print, step.plan) {
         @begin(:perching)
-        return true
+        return step.print
       }
 
       @leap(page)
     }
   }
 
-  false
+  none
 }
 
 // Call this whenever the writing changes. If the cat's step is no longer fair, it twists in the

@@ -28,7 +28,7 @@ test "a scribe who dawdles gets up to two more prints" {
 test "the cat stands on the square that it stamps" {
   seed = each(0..10)
   var cat = Cat(:lauds, seed), page = Manuscript()
-  while not cat.advance(edit page, 0.05) {}
+  while cat.advance(edit page, 0.05) is none {}
   expect cat.spot().line * 18.0 + cat.spot().column == F64(page.prints[0].square)
 }
 

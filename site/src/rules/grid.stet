@@ -15,6 +15,10 @@ pub fn start_of_next_line(square: Int) -> Int { (line_of(square) + 1) * columns 
 // A letter that the cat has left in a square.
 pub data Print { square: Int, letter: Letter }
 
+pub fn Print.capital(self) -> u8 { @letter - 'a' + 'A' }
+
+pub fn Print.name(self) -> Text { "{Char(@capital())}" }
+
 // A word on the page, with one letter in each square from `start` on.
 pub data Word { start: Int, text: Text }
 

@@ -1,0 +1,36 @@
+// Everything on the page that changes, from the bottom layer to the top.
+import browser
+import ../game
+import ../rules/grid { Print }
+import ./layout { center_of, point, square_size }
+import ./paint { Pen }
+import ./prints
+import ./script
+import ./writing
+
+pub fn draw(pen: Pen) {
+  title = "The hour of {game.folio.title}"
+  script.draw_heading(pen, paint.vermilion, title, point(layout.width / 2.0, 64.0), 48.0)
+  writing.draw_cursor(pen, game.page, game.time)
+  writing.draw_count(pen, game.page)
+  for word in game.page.written { writing.draw_word(pen, paint.ink, word) }
+  draft_color = if game.is_misspelled { paint.vermilion } else { paint.wet_ink }
+  writing.draw_word(pen, draft_color, game.page.draft())
+  for print in game.page.prints { draw_print(pen, print) }
+}
+
+fn draw_print(pen: Pen, print: Print) {
+  age = game.age_of(print)
+  match game.page.fate(print) {
+    :waiting => prints.draw_waiting(pen, paw_color(print), print, age)
+    :gilded => prints.draw_capital(pen, print, age)
+    :blotted => prints.draw_blot(pen, print, age)
+  }
+}
+
+// Once the word being typed has reached a print, its color tells what inking that word would do.
+fn paw_color(print: Print) -> Text {
+  draft = game.page.draft()
+  if draft.absorbs(print) { return "#b07d0a" }
+  if print.square < draft.end() { paint.vermilion } else { paint.ink }
+}

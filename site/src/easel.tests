@@ -1,0 +1,49 @@
+import test_tabs { BrowserTab, css, wait }
+import ./player { open_with_prints, text_of, type_keys }
+
+with test_tabs
+
+// The color at a point of the picture, which is 1,000 units wide.
+fn color_at(tab: BrowserTab, x: Int, y: Int) -> Text {
+  scale = tab.bounding_box(css("canvas")).width / 1000.0
+  color = tab.color_at(css("canvas"), F64(x) * scale, F64(y) * scale)
+  "#{color.r.hex(2)}{color.g.hex(2)}{color.b.hex(2)}"
+}
+
+// The color just to the left of the letter in one of the first line's squares, counted from 1.
+fn color_in(tab: BrowserTab, square: Int) -> Text { color_at(tab, 50 + 46 * square, 144) }
+
+test "a print turns gold under the right letter, and blossoms once its word is inked" {
+  tab = open_with_prints()
+  expect color_in(tab, 6) == paint.ink and color_in(tab, 12) == paint.ink
+  expect color_in(tab, 5) != paint.ink and color_in(tab, 7) != paint.ink
+  type_keys(tab, "the cat")
+  wait(1s)
+  expect color_in(tab, 6) == "#b07d0a" and text_of(tab, "#prints-gilded li") == ""
+  type_keys(tab, " ")
+  wait(5s)
+  expect color_in(tab, 6) == paint.vermilion and color_at(tab, 360, 141) == paint.gold
+  expect text_of(tab, "#prints-gilded li") == "A at line 1, square 6"
+}
+
+test "a wrong letter is only a warning until its word is inked" {
+  tab = open_with_prints()
+  type_keys(tab, "the dog")
+  wait(1s)
+  expect color_in(tab, 6) == paint.vermilion
+  type_keys(tab, "<<")
+  wait(1s)
+  expect color_in(tab, 6) == paint.ink
+  type_keys(tab, "og ")
+  wait(5s)
+  expect color_in(tab, 6) == "#4a3629"
+  expect text_of(tab, "#prints-blotted li") == "A at line 1, square 6"
+}
+
+test "a space on a print blots it, and so does a line break before one" {
+  tab = open_with_prints()
+  type_keys(tab, "quill ")
+  expect text_of(tab, "#prints-blotted li") == "A at line 1, square 6"
+  type_keys(tab, "/")
+  expect text_of(tab, "#prints-blotted li") == "A at line 1, square 6|L at line 1, square 12"
+}

@@ -2,7 +2,6 @@
 import browser
 import ./art/layout
 import ./art/paint { Pen }
-import ./art/parchment
 import ./art/scene
 import ./game
 
@@ -33,7 +32,7 @@ fn animate(canvas: HTMLCanvasElement) {
       width = pixels
       resize(pen, width)
       resize(blank_pen, width)
-      parchment.draw(blank_pen)
+      scene.draw_backdrop(blank_pen)
     }
 
     pen.clear_rect(0, 0, layout.width, layout.height)

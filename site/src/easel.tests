@@ -1,4 +1,4 @@
-import test_tabs { BrowserTab, css, wait }
+import test_tabs { BrowserTab, becomes_true, css, wait }
 import ./player { open_with_prints, text_of, type_keys }
 
 with test_tabs
@@ -46,4 +46,15 @@ test "a space on a print blots it, and so does a line break before one" {
   expect text_of(tab, "#prints-blotted li") == "A at line 1, square 6"
   type_keys(tab, "/")
   expect text_of(tab, "#prints-blotted li") == "A at line 1, square 6|L at line 1, square 12"
+}
+
+test "the cat leaves its puddle to make a print, and comes back" {
+  tab = open_with_prints()
+  ginger = "#e58e35"
+  expect color_at(tab, 790, 628) == ginger
+  type_keys(tab, "the cat ")
+  expect becomes_true(5s, () => tab.count(css("#prints-waiting li")) == 2)
+  expect color_at(tab, 790, 628) != ginger
+  wait(3s)
+  expect color_at(tab, 790, 628) == ginger
 }

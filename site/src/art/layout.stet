@@ -20,6 +20,8 @@ pub fn center_at(column: F64, line: F64) -> Point {
 
 pub fn center_of(square: Int) -> Point { center_at(F64(column_of(square)), F64(line_of(square))) }
 
+pub fn Point.plus(self, x: F64, y: F64) -> Point { point(@x + x, @y + y) }
+
 // The point that's this share of the way to another.
 pub fn Point.toward(self, other: Point, share: F64) -> Point {
   point(@x + (other.x - @x) * share, @y + (other.y - @y) * share)

@@ -1,12 +1,21 @@
-// Everything on the page that changes, from the bottom layer to the top.
+// Everything on the page, from the bottom layer to the top.
 import browser
 import ../game
 import ../rules/grid { Print }
-import ./layout { center_of, point, square_size }
+import ./acrobat
+import ./layout { point }
 import ./paint { Pen }
+import ./parchment
 import ./prints
 import ./script
+import ./tabby { Face }
 import ./writing
+
+// This part never changes.
+pub fn draw_backdrop(pen: Pen) {
+  parchment.draw(pen)
+  acrobat.draw_spilled_ink(pen)
+}
 
 pub fn draw(pen: Pen) {
   title = "The hour of {game.folio.title}"
@@ -17,6 +26,17 @@ pub fn draw(pen: Pen) {
   draft_color = if game.is_misspelled { paint.vermilion } else { paint.wet_ink }
   writing.draw_word(pen, draft_color, game.page.draft())
   for print in game.page.prints { draw_print(pen, print) }
+  acrobat.draw(pen, game.cat, cat_face(), game.time)
+}
+
+fn cat_face() -> Face {
+  recent = game.page.prints.filter(print => game.age_of(print) < 2.5)
+  if recent.any(print => game.page.fate(print) == :blotted) { return :startled }
+  if game.page.is_full() or recent.any(print => game.page.fate(print) == :gilded) {
+    return :pleased
+  }
+
+  if game.time % 4.0 > 3.85 { :blinking } else { :watchful }
 }
 
 fn draw_print(pen: Pen, print: Print) {

@@ -30,6 +30,8 @@ pub type Cat {
   // These are the ends of its latest leap.
   pub readonly from: Spot = ink_puddle,
   pub readonly to: Spot = ink_puddle,
+  // This is above 0 if it changed its mind in the air.
+  takeoff_height: F64 = 0.0,
   elapsed: F64 = 0.0,
   seconds_ignored: F64 = 0.0,
   folio: Folio,
@@ -50,6 +52,12 @@ pub fn Cat.spot(self) -> Spot {
     column: @from.column + (@to.column - @from.column) * @progress(),
     line: @from.line + (@to.line - @from.line) * @progress(),
   }
+}
+
+// How high it is, from 0 on the ground to 1 at the top of a leap.
+pub fn Cat.height(self) -> F64 {
+  if not @is_airborne() { return 0.0 }
+  max(4.0 * @progress(), @takeoff_height) * (1.0 - @progress())
 }
 
 // Lets time pass, and returns the print that the cat made, if any.
@@ -103,6 +111,7 @@ fn Cat.next_step(edit self, page: Manuscript) -> Step? {
 
 // Sets off for the next print, or for the margin if there isn't one.
 fn Cat.leap(edit self, page: Manuscript) {
+  @takeoff_height = @height()
   @from = @spot()
   if @next_step(page) is some(step) {
     square = step.print.square

@@ -64,3 +64,10 @@ canvas {
   font-size: 1.15rem;
   text-align: center;
 }
+
+aside {
+  display: flex;
+  flex-direction: column;
+  gap: 0.8rem;
+  padding-top: 0.3rem;
+}

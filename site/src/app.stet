@@ -1,6 +1,7 @@
 // The Cat Helps Write: a word game in which every paw print has to look intended.
 import ./easel { Easel }
 import ./game { Move }
+import ./ledger { Ledger }
 import ./rules/grid { Letter }
 import ./transcript { Transcript }
 
@@ -14,6 +15,9 @@ view Page() {
       <Transcript/>
       <p id="remark" role="status">{game.remark}</p>
     </div>
+    <aside>
+      <Ledger/>
+    </aside>
   </main>
 }
 

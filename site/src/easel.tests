@@ -58,3 +58,11 @@ test "the cat leaves its puddle to make a print, and comes back" {
   wait(3s)
   expect color_at(tab, 790, 628) == ginger
 }
+
+test "each gilded print opens one flower in the margin" {
+  tab = open_with_prints()
+  expect color_at(tab, 188, 68) == paint.vellum
+  type_keys(tab, "the cat ")
+  wait(2s)
+  expect color_at(tab, 188, 68) == paint.gold and color_at(tab, 812, 68) == paint.vellum
+}

@@ -3,7 +3,9 @@ import ./rules/cat { Cat }
 import ./rules/folios { Folio }
 import ./rules/grid { Letter, Print }
 import ./rules/lexicon
-import ./rules/manuscript { Manuscript, Refusal }
+import ./rules/manuscript { Manuscript }
+import ./rules/remarks
+import ./rules/score
 
 pub type Move = letter(Letter) | space | line_break | erase_letter | erase_word
 
@@ -12,7 +14,7 @@ pub var page = Manuscript()
 pub var cat = new_cat(:lauds)
 
 // What the page has to say about the latest move.
-pub var remark = ""
+var reaction: Text? = none
 
 // The seconds for which the game has run.
 pub var time = 0.0
@@ -20,6 +22,8 @@ pub var time = 0.0
 // When the print in each square was stamped, gilded or blotted.
 var changed_at = Map<Int, F64>()
 
+pub live tally = score.tally(@page)
+pub live remark = @reaction else remarks.advice(@page)
 pub live is_misspelled = lexicon.starting_with(@page.typed).is_empty()
 
 fn new_cat(chosen: Folio) -> Cat { Cat(chosen, Random.below(1_000_000_000)) }
@@ -34,10 +38,10 @@ pub fn advance(seconds: F64) {
 
 pub fn play(move: Move) {
   if @page.is_full() { return }
-  @remark = ""
+  @reaction = none
   waiting = @page.prints_that_are(:waiting)
   quill = @page.quill
-  apply(move) catch refusal { @remark = explain(refusal) }
+  apply(move) catch refusal { @reaction = remarks.for_refusal(@page, refusal) }
   @cat.notice_writing(@page)
   if @page.quill > quill {
     settle(waiting.filter(print => @page.fate(print) != :waiting))
@@ -47,6 +51,7 @@ pub fn play(move: Move) {
 // The quill has moved on, past these prints.
 fn settle(passed: [Print]) {
   @cat.notice_word()
+  @reaction = remarks.for_passing(@page, passed)
   for print in passed { @changed_at[print.square] = @time }
 }
 
@@ -57,14 +62,5 @@ fn apply(move: Move) {
     :line_break => @page.break_line()
     :erase_letter => @page.erase_letter()
     :erase_word => @page.erase_word()
-  }
-}
-
-fn explain(refusal: Refusal) -> Text {
-  match refusal {
-    :no_room => "There is no room for another letter."
-    :no_word => "Type a word first. Only one space goes between words."
-    :unlisted => "“{@page.typed}” is not in the word list. Backspace takes it back."
-    :empty_line => "This is already a new line."
   }
 }

@@ -9,17 +9,21 @@ import ./parchment
 import ./prints
 import ./script
 import ./tabby { Face }
+import ./vines
 import ./writing
 
 // This part never changes.
 pub fn draw_backdrop(pen: Pen) {
   parchment.draw(pen)
+  vines.draw_stems(pen)
   acrobat.draw_spilled_ink(pen)
 }
 
 pub fn draw(pen: Pen) {
   title = "The hour of {game.folio.title}"
   script.draw_heading(pen, paint.vermilion, title, point(layout.width / 2.0, 64.0), 48.0)
+  ages = game.page.prints_that_are(:gilded).map(print => game.age_of(print))
+  vines.draw_flowers(pen, game.folio.goal, ages)
   writing.draw_cursor(pen, game.page, game.time)
   writing.draw_count(pen, game.page)
   for word in game.page.written { writing.draw_word(pen, paint.ink, word) }

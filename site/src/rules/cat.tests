@@ -1,4 +1,5 @@
-import ./helpers { page_after, press }
+import ./helpers { page_after, press, press_a_good_key }
+import ./score
 
 fn wait(edit cat: Cat, edit page: Manuscript, seconds: Int) {
   for _ in 0..seconds * 20 { _ = cat.advance(edit page, 0.05) }
@@ -56,4 +57,22 @@ test "the cat leaves a full page alone" {
   var cat = Cat(:matins, 1), page = page_after("a/a/a/a/a/a/a/")
   wait(edit cat, edit page, 10)
   expect page.prints.is_empty() and cat.activity == :resting
+}
+
+fn play_steadily(folio: Folio, seed: Int) -> score.Tally {
+  var cat = Cat(folio, seed), page = Manuscript()
+  while not page.is_full() {
+    wait(edit cat, edit page, 1)
+    press_a_good_key(edit page)
+    cat.notice_writing(page)
+    if page.typed.is_empty() { cat.notice_word() }
+  }
+
+  score.tally(page)
+}
+
+test "at one good key a second, the cat makes enough prints for three stars" {
+  set_time_limit(120s)
+  seed = each(0..10)
+  for folio in Folio.all { expect play_steadily(folio, seed).stars(folio.goal) == 3 }
 }

@@ -1,5 +1,6 @@
-import ./grid { Word }
+import ./grid { Word, line_of }
 import ./manuscript { Manuscript }
+import ./planner
 
 // Presses each key in turn, where "/" stands for Enter and "<" for Backspace.
 pub fn press(edit page: Manuscript, keys: Str) {
@@ -28,4 +29,12 @@ pub fn plan_from(start: Int, sentence: Str) -> List<Word> {
   }
 
   plan
+}
+
+// Plays one key as a scribe who plans each line ahead would.
+pub fn press_a_good_key(edit page: Manuscript) {
+  plan = planner.find_plan(page, line_of(page.quill), page.prints_that_are(:waiting))
+    else panic("the cat left a line that can't be saved")
+  word = plan.first()?.text else "a"
+  if page.typed == word { page.ink_word() } else { page.type_letter(word[page.typed.size]) }
 }

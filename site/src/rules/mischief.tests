@@ -1,4 +1,5 @@
 import ./folios { Folio }
+import ./helpers { press_a_good_key }
 
 // The cat gets a try before every letter, which is far more often than it does in the game.
 test "a scribe who plans ahead never has to blot" {
@@ -15,11 +16,4 @@ test "a scribe who plans ahead never has to blot" {
 
   expect page.prints.size >= 25
   expect page.prints_that_are(:gilded).size == page.prints.size
-}
-
-fn press_a_good_key(edit page: Manuscript) {
-  plan = planner.find_plan(page, line_of(page.quill), page.prints_that_are(:waiting))
-    else panic("the cat left a line that can't be saved")
-  word = plan.first()?.text else "a"
-  if page.typed == word { page.ink_word() } else { page.type_letter(word[page.typed.size]) }
 }

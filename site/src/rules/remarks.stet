@@ -1,0 +1,52 @@
+// The sentences that appear under the page.
+import ./grid { Print }
+import ./lexicon
+import ./manuscript { Manuscript, Refusal }
+
+pub fn for_refusal(page: Manuscript, refusal: Refusal) -> Text {
+  match refusal {
+    :no_room => "There is no room for another letter."
+    :no_word => "Type a word first. Only one space goes between words."
+    :unlisted => "“{page.typed}” is not in the word list. Backspace takes it back."
+    :empty_line => "This is already a new line."
+  }
+}
+
+// Tells what became of the prints that the quill has just passed.
+pub fn for_passing(page: Manuscript, passed: [Print]) -> Text? {
+  gilded = passed.filter(print => page.fate(print) == :gilded)
+  blotted = passed.filter(print => page.fate(print) == :blotted)
+  match (gilded.size, blotted.size) {
+    (0, 0) => none
+    (1, 0) => "Gilded {names(gilded)}. Just as you intended."
+    (_, 0) => "Gilded {names(gilded)} in one word, for {gilded.size} times their worth!"
+    (0, _) => "Blotted {names(blotted)}. The cat regrets nothing."
+    else => "Gilded {names(gilded)}, but blotted {names(blotted)}."
+  }
+}
+
+// What to say when nothing has just happened.
+pub fn advice(page: Manuscript) -> Text {
+  if page.is_full() { return "The page is finished." }
+  if page.typed.is_empty() {
+    return if page.written.is_empty() {
+      "Type any words you like, but reach each paw print with its own letter."
+    } else {
+      "Type the next word, or press Enter to end the line."
+    }
+  }
+
+  if lexicon.starting_with(page.typed).is_empty() {
+    return "No listed word starts with “{page.typed}”."
+  }
+
+  if not lexicon.is_listed(page.typed) { return "Keep going…" }
+  draft = page.draft()
+  reached = page.prints_that_are(:waiting).filter(print => print.square < draft.next_start())
+  missed = reached.filter(print => not draft.absorbs(print))
+  if not missed.is_empty() { return "Careful: “{page.typed}” would blot {names(missed)}." }
+  if reached.is_empty() { return "Press Space to ink “{page.typed}”." }
+  "Press Space to ink “{page.typed}” and gild {names(reached)}."
+}
+
+fn names(prints: [Print]) -> Text { prints.map(print => "the {print.name()}").join(" and ") }

@@ -4,6 +4,7 @@ import ./game { Move }
 import ./ledger { Ledger }
 import ./rules/grid { Letter }
 import ./transcript { Transcript }
+import ./word_list { WordList }
 
 view Page() {
   <main id="desk" class="dark" tabindex="-1" autofocus on.keydown={press(event)}>
@@ -17,6 +18,7 @@ view Page() {
     </div>
     <aside>
       <Ledger/>
+      <WordList/>
     </aside>
   </main>
 }
@@ -28,7 +30,6 @@ fn press(event: KeyEvent) {
   // A button that has the focus keeps Space and Enter, until the player types something else.
   if move is :space | :line_break and not event.target_is_self { return }
   event.prevent_default()
-  Window.focus("desk")
   game.play(move)
 }
 

@@ -7,7 +7,7 @@ import ./rules/manuscript { Manuscript }
 import ./rules/remarks
 import ./rules/score
 
-pub type Move = letter(Letter) | space | line_break | erase_letter | erase_word
+pub type Move = letter(Letter) | whole_word(Text) | space | line_break | erase_letter | erase_word
 
 pub var folio = Folio.lauds
 pub var page = Manuscript()
@@ -36,8 +36,12 @@ pub fn advance(seconds: F64) {
   @changed_at[print.square] = @time
 }
 
+// Space and Enter only write while the desk has the focus, since a button would take them.
+pub fn focus_desk() { Window.focus("desk") }
+
 pub fn play(move: Move) {
   if @page.is_full() { return }
+  focus_desk()
   @reaction = none
   waiting = @page.prints_that_are(:waiting)
   quill = @page.quill
@@ -58,6 +62,10 @@ fn settle(passed: [Print]) {
 fn apply(move: Move) {
   match move {
     :letter(letter) => @page.type_letter(letter)
+    :whole_word(text) => {
+      @page.retype(text)
+      @page.ink_word()
+    }
     :space => @page.ink_word()
     :line_break => @page.break_line()
     :erase_letter => @page.erase_letter()

@@ -2,13 +2,16 @@
 // square, so the only squares that it touches are those where it leaves a print.
 import random { Rng }
 import ./folios { Folio }
-import ./grid { Print, column_of, line_of }
+import ./grid { Print, column_of, line_of, squares }
 import ./manuscript { Manuscript }
 import ./mischief { Step }
 
 // The cat allows itself one more print each time that this many seconds pass without a word.
 const patience = 15.0
 const most_extra_prints = 2
+
+// It aims to have made enough prints for the goal while this many squares are still to be written.
+const squares_to_spare = 30
 
 // A place on the page, which may be between squares or in the margin.
 pub data Spot { column: F64, line: F64 }
@@ -98,15 +101,19 @@ pub fn Cat.notice_writing(edit self, page: Manuscript) {
 pub fn Cat.notice_word(edit self) { @seconds_ignored = 0.0 }
 
 fn Cat.next_step(edit self, page: Manuscript) -> Step? {
-  // Someone who hasn't begun may still be reading the instructions.
-  extra = if page.written.is_empty() {
-    0
-  } else {
-    (@seconds_ignored / patience).floor().to_int_clamped(0, most_extra_prints)
-  }
-
-  if page.prints_that_are(:waiting).size >= @folio.at_once + extra { return none }
+  if not @wants_to_help(page) { return none }
   mischief.choose_step(page, @folio.letters, edit @rng)
+}
+
+fn Cat.wants_to_help(self, page: Manuscript) -> Bool {
+  is_behind = page.prints.size < @folio.goal * (page.quill + squares_to_spare) / squares
+  is_behind or page.prints_that_are(:waiting).size < @folio.at_once + @extra_prints(page)
+}
+
+fn Cat.extra_prints(self, page: Manuscript) -> Int {
+  // Someone who hasn't begun may still be reading the instructions.
+  if page.written.is_empty() { return 0 }
+  (@seconds_ignored / patience).floor().to_int_clamped(0, most_extra_prints)
 }
 
 // Sets off for the next print, or for the margin if there isn't one.

@@ -50,7 +50,7 @@ test "even a cat that isn't told of the writing can't land on it" {
   wait(edit cat, edit page, 1)
   press(edit page, "a/question")
   wait(edit cat, edit page, 10)
-  expect page.prints.size == 2 and page.prints.all(print => print.square > 26)
+  expect page.prints.size == 3 and page.prints.all(print => print.square > 26)
 }
 
 test "the cat leaves a full page alone" {
@@ -73,6 +73,6 @@ fn play_steadily(folio: Folio, seed: Int) -> score.Tally {
 
 test "at one good key a second, the cat makes enough prints for three stars" {
   set_time_limit(120s)
-  seed = each(0..10)
+  seed = each(0..100)
   for folio in Folio.all { expect play_steadily(folio, seed).stars(folio.goal) == 3 }
 }

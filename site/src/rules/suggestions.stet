@@ -1,0 +1,49 @@
+// The listed words that are shown beside the page.
+import ./grid { Print, Word, place, squares }
+import ./lexicon
+import ./manuscript { Manuscript }
+
+// Some of the words that have one length, and how many there are in all.
+pub data Shelf { key length: Int, words: List<Word>, total: Int }
+
+// These fit the line, finish what's typed, and blot nothing. Thinking of a word for a print is the
+// game, so one that absorbs a print is only offered once the player has begun it.
+fn offered(page: Manuscript) -> List<Word> {
+  waiting = page.prints_that_are(:waiting)
+  start = page.draft().start
+  lexicon.starting_with(page.typed)
+    .map(text => place(text, page.quill))
+    .filter(word => word.start == start and word.end() <= squares)
+    .filter(word => waiting.all(print => {
+      print.square >= word.next_start() or (word.absorbs(print) and not page.typed.is_empty())
+    }))
+}
+
+pub fn shelves(page: Manuscript) -> List<Shelf> {
+  all = offered(page)
+  var found = List<Shelf>()
+  for length in 1..=lexicon.longest_word {
+    words = all.filter(word => word.text.size == length)
+    if words.is_empty() { continue }
+    found.push(Shelf {
+      length,
+      words: sample(words, shelf_size(length), page.quill),
+      total: words.size,
+    })
+  }
+
+  found
+}
+
+table shelf_size(length: Int) -> Int {
+  1..=3 => 5
+  4..=5 => 4
+  else  => 3
+}
+
+// Picks evenly from the whole alphabet. Each `shift` gives a different pick.
+fn sample(words: [Word], count: Int, shift: Int) -> List<Word> {
+  if words.size <= count { return words }
+  stride = words.size / count
+  List.filled_by(count, i => words[i * stride + (shift * 7 + 3) % stride])
+}

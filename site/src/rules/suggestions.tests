@@ -1,0 +1,30 @@
+import ./helpers { page_after, plan_from, press }
+
+fn texts(page: Manuscript) -> List<Text> {
+  shelves(page).flat_map(shelf => shelf.words.map(word => word.text))
+}
+
+fn page_with_t(keys: Str) -> Manuscript {
+  var page = Manuscript()
+  expect page.stamp(Print { square: 4, letter: 't' }, plan_from(0, "quilt"))
+  press(edit page, keys)
+  page
+}
+
+expect texts(page_after("quil")) == ["quill", "quilt", "quills", "quilts"]
+expect texts(page_with_t("quil")) == ["quilt", "quilts"]
+expect texts(page_after("the cat is a quil")) == ["quill", "quilt"]
+expect texts(page_after("qz")).is_empty()
+expect texts(page_after("a/a/a/a/a/a/a/")).is_empty()
+
+test "before a letter is typed, the words stop short of the next print" {
+  expect shelves(page_with_t("")).map(shelf => shelf.length) == [1, 2, 3]
+}
+
+test "a long shelf shows a few different words, and counts them all" {
+  shelf = shelves(page_after("ja"))[0]
+  expect shelf.total == 5
+    and shelf.words.map(word => word.text) == ["jab", "jam", "jar", "jaw", "jay"]
+  longest = shelves(Manuscript())[7]
+  expect longest.total > 300 and Set.of(longest.words).size == 3
+}

@@ -1,4 +1,5 @@
 // The Cat Helps Write: a word game in which every paw print has to look intended.
+import icons { Icon }
 import ./easel { Easel }
 import ./game { Move }
 import ./ledger { Ledger }
@@ -18,6 +19,9 @@ view Page() {
     </div>
     <aside>
       <Ledger/>
+      <button on.click={game.play(:ask_mouse)}>
+        <Icon name={icons.rat}/>"Ask the mouse ({game.mouse.cheeses} left)"
+      </button>
       <WordList/>
     </aside>
   </main>
@@ -38,6 +42,7 @@ fn move_for(key: Str) -> Move? {
     " " => :space
     "Enter" => :line_break
     "Backspace" => :erase_letter
+    "?" => :ask_mouse
     "Escape" => :erase_word
     else => if key.size == 1 { :letter(try Letter.of(key.lower_ascii()[0])) } else { none }
   }

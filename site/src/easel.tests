@@ -66,3 +66,12 @@ test "each gilded print opens one flower in the margin" {
   wait(2s)
   expect color_at(tab, 188, 68) == paint.gold and color_at(tab, 812, 68) == paint.vellum
 }
+
+test "a hint takes a piece of cheese from the margin" {
+  tab = open_with_prints()
+  cheese = "#f2c13d"
+  expect color_at(tab, 298, 654) == cheese
+  type_keys(tab, "?")
+  wait(1s)
+  expect color_at(tab, 298, 654) != cheese and color_at(tab, 256, 654) == cheese
+}

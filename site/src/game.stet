@@ -2,16 +2,25 @@
 import ./rules/cat { Cat }
 import ./rules/folios { Folio }
 import ./rules/grid { Letter, Print }
+import ./rules/hints { Mouse }
 import ./rules/lexicon
 import ./rules/manuscript { Manuscript }
 import ./rules/remarks
 import ./rules/score
 
-pub type Move = letter(Letter) | whole_word(Text) | space | line_break | erase_letter | erase_word
+pub type Move =
+  | letter(Letter)
+  | whole_word(Text)
+  | space
+  | line_break
+  | erase_letter
+  | erase_word
+  | ask_mouse
 
 pub var folio = Folio.lauds
 pub var page = Manuscript()
 pub var cat = new_cat(:lauds)
+pub var mouse = Mouse()
 
 // What the page has to say about the latest move.
 var reaction: Text? = none
@@ -24,6 +33,7 @@ var changed_at = Map<Int, F64>()
 
 pub live tally = score.tally(@page)
 pub live remark = @reaction else remarks.advice(@page)
+pub live whisper = @mouse.whisper(@page)
 pub live is_misspelled = lexicon.starting_with(@page.typed).is_empty()
 
 fn new_cat(chosen: Folio) -> Cat { Cat(chosen, Random.below(1_000_000_000)) }
@@ -70,5 +80,6 @@ fn apply(move: Move) {
     :line_break => @page.break_line()
     :erase_letter => @page.erase_letter()
     :erase_word => @page.erase_word()
+    :ask_mouse => @reaction = @mouse.ask(edit @page).remark
   }
 }

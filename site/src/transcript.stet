@@ -14,6 +14,9 @@ pub view Transcript() {
     if not game.page.is_full() {
       <p id="draft">"Typing “{game.page.typed}” at {position(game.page.draft().start)}"</p>
     }
+    if not game.whisper.is_empty() {
+      <p id="whisper">"The mouse suggests: {game.whisper.map(word => word.text).join(" ")}"</p>
+    }
     for fate in Fate.all {
       <ul id="prints-{fate.name}" aria-label="Prints that are {fate.name}">
         for print in game.page.prints_that_are(fate) key print.square {

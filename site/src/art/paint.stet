@@ -7,6 +7,7 @@ pub type Pen = CanvasRenderingContext2D
 
 pub const ink = "#2e1d14"
 pub const wet_ink = "#1f4694"
+pub const pencil = "#b3a48c"
 pub const vellum = "#f5e8c8"
 pub const gold = "#d9a326"
 pub const pale_gold = "#ffe596"

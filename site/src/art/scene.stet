@@ -4,6 +4,7 @@ import ../game
 import ../rules/grid { Print }
 import ./acrobat
 import ./layout { point }
+import ./mouse
 import ./paint { Pen }
 import ./parchment
 import ./prints
@@ -25,11 +26,13 @@ pub fn draw(pen: Pen) {
   ages = game.page.prints_that_are(:gilded).map(print => game.age_of(print))
   vines.draw_flowers(pen, game.folio.goal, ages)
   writing.draw_cursor(pen, game.page, game.time)
-  writing.draw_count(pen, game.page)
+  if game.whisper.is_empty() { writing.draw_count(pen, game.page) }
+  for word in game.whisper { writing.draw_word(pen, paint.pencil, word) }
   for word in game.page.written { writing.draw_word(pen, paint.ink, word) }
   draft_color = if game.is_misspelled { paint.vermilion } else { paint.wet_ink }
   writing.draw_word(pen, draft_color, game.page.draft())
   for print in game.page.prints { draw_print(pen, print) }
+  mouse.draw(pen, game.mouse.cheeses, game.time)
   acrobat.draw(pen, game.cat, cat_face(), game.time)
 }
 

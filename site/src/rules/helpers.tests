@@ -1,4 +1,4 @@
-import ./grid { Word, line_of }
+import ./grid { Word }
 import ./manuscript { Manuscript }
 import ./planner
 
@@ -33,8 +33,7 @@ pub fn plan_from(start: Int, sentence: Str) -> List<Word> {
 
 // Plays one key as a scribe who plans each line ahead would.
 pub fn press_a_good_key(edit page: Manuscript) {
-  plan = planner.find_plan(page, line_of(page.quill), page.prints_that_are(:waiting))
-    else panic("the cat left a line that can't be saved")
+  plan = planner.finish_line(page) else panic("the cat left a line that can't be saved")
   word = plan.first()?.text else "a"
   if page.typed == word { page.ink_word() } else { page.type_letter(word[page.typed.size]) }
 }

@@ -15,6 +15,7 @@ type Search {
 
 // Finds words that carry on from what's typed, and absorb each of `prints` that's on this line.
 pub fn find_plan(page: Manuscript, line: Int, prints: [Print]) -> List<Word>? {
+  if line < line_of(page.draft().start) { return none }
   begun = fair_play.opening(page, line)
   var search = Search { line }
   for print in prints {
@@ -24,6 +25,11 @@ pub fn find_plan(page: Manuscript, line: Int, prints: [Print]) -> List<Word>? {
   }
 
   search.words_from(column_of(begun.start), begun.text)
+}
+
+// Finds words for the rest of the line that's being written.
+pub fn finish_line(page: Manuscript) -> List<Word>? {
+  find_plan(page, line_of(page.quill), page.prints_that_are(:waiting))
 }
 
 fn Search.words_from(edit self, column: Int, prefix: Str) -> List<Word>? {

@@ -49,3 +49,7 @@ test "a plan finishes the word being typed" {
   expect find_plan(page_after("zeb"), 0, prints)?.first()?.text.starts_with("zebra") == true
   expect find_plan(page_after("zep"), 0, prints) is none
 }
+
+test "there's no plan for a line that the word being typed has left" {
+  expect finish_line(page_after("the cat is a queens")) is none
+}

@@ -1,0 +1,27 @@
+import test_tabs
+import ./player { open_with_prints, text_of, type_keys }
+
+with test_tabs
+
+test "the mouse's words absorb every print on the line" {
+  tab = open_with_prints()
+  type_keys(tab, "the do?")
+  words = text_of(tab, "#whisper").strip_prefix("The mouse suggests: ") else panic("no hint")
+  type_keys(tab, "{words} ")
+  expect text_of(tab, "#prints-gilded li") == "A at line 1, square 6|L at line 1, square 12"
+  expect text_of(tab, "#whisper") == ""
+}
+
+test "one cheese pays for a whole line" {
+  tab = open_with_prints()
+  tab.click("Ask the mouse (3 left)")
+  type_keys(tab, "the ??")
+  expect tab.is_visible("Ask the mouse (2 left)")
+}
+
+test "the mouse takes no cheese when it can't help" {
+  tab = open_with_prints()
+  type_keys(tab, "the cat is lazy ?")
+  expect text_of(tab, "#remark") == "The mouse sees no prints ahead on this line."
+  expect tab.is_visible("Ask the mouse (3 left)")
+}

@@ -1,0 +1,39 @@
+// The mouse, which will solve one line for each piece of cheese.
+import ./grid { Word, line_of }
+import ./manuscript { Manuscript }
+import ./planner
+
+pub table Answer | remark: Str {
+  whispered      | "The mouse pencils in a way through. Type over it."
+  no_prints      | "The mouse sees no prints ahead on this line."
+  hopeless       | "The mouse can’t save every print on this line. Gild what you can."
+  no_cheese      | "The cheese is gone, and the mouse doesn’t work for free."
+}
+
+pub type Mouse { pub readonly cheeses: Int = 3, paid_line: Int? = none }
+  claim @cheeses >= 0
+
+pub fn Mouse.new() -> Mouse { Mouse {} }
+
+// A hint replaces the word being typed, which may be what the player is stuck on.
+pub fn Mouse.ask(edit self, edit page: Manuscript) -> Answer {
+  claim result == :whispered or (identical(self, old self) and identical(page, old page))
+
+  var erased = copy page
+  erased.erase_word()
+  plan = planner.finish_line(erased) else return :hopeless
+  if plan.is_empty() { return :no_prints }
+  if @paid_line != line_of(page.quill) {
+    if @cheeses == 0 { return :no_cheese }
+    @cheeses -= 1
+    @paid_line = line_of(page.quill)
+  }
+
+  page = erased
+  :whispered
+}
+
+// The hint follows the page, so it stays right when the cat adds a print.
+pub fn Mouse.whisper(self, page: Manuscript) -> List<Word> {
+  if @paid_line == line_of(page.quill) { planner.finish_line(page) else [] } else { [] }
+}

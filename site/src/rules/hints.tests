@@ -1,0 +1,24 @@
+import ./grid { Print }
+import ./helpers { plan_from, press }
+
+test "the cheese lasts for three lines" {
+  var mouse = Mouse(), page = Manuscript()
+  for line in 0..4 {
+    expect page.stamp(
+      Print { square: page.quill + 4, letter: 'q' },
+      plan_from(page.quill, "the queen"),
+    )
+    expect mouse.whisper(page).is_empty()
+    expect mouse.ask(edit page) == if line < 3 { Answer.whispered } else { Answer.no_cheese }
+    expect mouse.whisper(page).is_empty() == (line == 3)
+    press(edit page, "the queen/")
+  }
+}
+
+test "a line that can't be saved costs neither cheese nor typing" {
+  var mouse = Mouse(), page = Manuscript()
+  expect page.stamp(Print { square: 17, letter: 'x' }, plan_from(0, "the cat is the fox"))
+  press(edit page, "the cat is brown a")
+  expect mouse.ask(edit page) == :hopeless
+  expect mouse.cheeses == 3 and page.typed == "a"
+}

@@ -1,5 +1,7 @@
 // The Cat Helps Write: a word game in which every paw print has to look intended.
 import icons { Icon }
+import widgets/dialog
+import ./book { Colophon, Contents }
 import ./easel { Easel }
 import ./game { Move }
 import ./ledger { Ledger }
@@ -11,6 +13,7 @@ view Page() {
   <main id="desk" class="dark" tabindex="-1" autofocus on.keydown={press(event)}>
     <header>
       <h1>"The Cat Helps Write"</h1>
+      <Contents/>
     </header>
     <div class="sheet">
       <Easel/>
@@ -19,11 +22,16 @@ view Page() {
     </div>
     <aside>
       <Ledger/>
-      <button on.click={game.play(:ask_mouse)}>
-        <Icon name={icons.rat}/>"Ask the mouse ({game.mouse.cheeses} left)"
-      </button>
-      <WordList/>
+      if game.page.is_full() {
+        <Colophon/>
+      } else {
+        <button on.click={game.play(:ask_mouse)}>
+          <Icon name={icons.rat}/>"Ask the mouse ({game.mouse.cheeses} left)"
+        </button>
+        <WordList/>
+      }
     </aside>
+    <dialog.ConfirmDialog/>
   </main>
 }
 

@@ -49,3 +49,10 @@ fn resize(pen: Pen, width: F64) {
   pen.line_cap = :round
   pen.line_join = :round
 }
+
+pub fn save_picture() {
+  name = "the-hour-of-{game.folio.name}.png"
+  canvas = document.element("canvas#manuscript")
+  picture = await canvas.blob("image/png") else return
+  Files.download(File([picture], name, type: "image/png"))
+}

@@ -1,4 +1,5 @@
 // The state of the game, and what the player can do to it.
+import ./records
 import ./rules/cat { Cat }
 import ./rules/folios { Folio }
 import ./rules/grid { Letter, Print }
@@ -38,6 +39,15 @@ pub live is_misspelled = lexicon.starting_with(@page.typed).is_empty()
 
 fn new_cat(chosen: Folio) -> Cat { Cat(chosen, Random.below(1_000_000_000)) }
 
+pub fn open(chosen: Folio) {
+  @folio = chosen
+  @page = Manuscript()
+  @cat = new_cat(chosen)
+  @mouse = Mouse()
+  @changed_at = Map()
+  @reaction = "{chosen.mood} Gild {chosen.goal} prints to fill the margins with flowers."
+}
+
 pub fn age_of(print: Print) -> F64 { @time - (@changed_at.get(print.square) else 0.0) }
 
 pub fn advance(seconds: F64) {
@@ -67,6 +77,7 @@ fn settle(passed: [Print]) {
   @cat.notice_word()
   @reaction = remarks.for_passing(@page, passed)
   for print in passed { @changed_at[print.square] = @time }
+  if @page.is_full() { records.enter(@folio, @tally) }
 }
 
 fn apply(move: Move) {

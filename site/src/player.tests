@@ -1,5 +1,9 @@
 // What the page tests share.
 import test_tabs { BrowserTab, css, open_tab, wait }
+import ./rules/grid { Print, line_of }
+import ./rules/helpers { press }
+import ./rules/manuscript { Manuscript }
+import ./rules/planner
 
 pub fn open_game() -> BrowserTab {
   tab = open_tab("/")
@@ -28,4 +32,27 @@ pub fn open_with_prints() -> BrowserTab {
   wait(5s)
   expect text_of(tab, "#prints-waiting li") == "A at line 1, square 6|L at line 1, square 12"
   tab
+}
+
+// Reads a square from text that ends as "A at line 2, square 5" does.
+fn square_in(text: Str) -> Int {
+  numbers = text.replace(",", "").words().list().filter_map(word => word.to_int())
+  (numbers[0] - 1) * 18 + numbers[1] - 1
+}
+
+// Reads the prints off the page, and writes one word toward absorbing them. `mirror` is the
+// player's own copy of the writing.
+pub fn play_good_word(tab: BrowserTab, edit mirror: Manuscript) {
+  wait(4s)
+  prints = tab.texts(css("#prints-waiting li"))
+    .map(text => Print { square: square_in(text), letter: text.lower_ascii()[0] })
+  plan = planner.find_plan(mirror, line_of(mirror.quill), prints) else panic("an unfair line")
+  keys = "{plan.first()?.text else "a"} "
+  type_keys(tab, keys)
+  press(edit mirror, keys)
+}
+
+pub fn play_perfectly(tab: BrowserTab) {
+  var mirror = Manuscript()
+  while not mirror.is_full() { play_good_word(tab, edit mirror) }
 }

@@ -1,0 +1,62 @@
+import test_tabs { BrowserTab, becomes_true, wait }
+import ./player { open_game, open_with_prints, play_perfectly, text_of, type_keys }
+
+with test_tabs
+
+test "a perfect page earns three stars, which a worse one doesn't take away" {
+  set_time_limit(180s)
+  tab = open_game()
+  play_perfectly(tab)
+  expect text_of(tab, ".colophon .rating") == "★★★"
+  best = "Your best at Lauds is {text_of(tab, ".ledger div:first-child dd")} points."
+  expect text_of(tab, "#best") == best
+  tab.click("Write it again")
+  type_keys(tab, "a/a/a/a/a/a/a/")
+  expect text_of(tab, ".colophon .rating") == "☆☆☆" and text_of(tab, "#best") == best
+  tab.reload()
+  expect text_of(tab, "nav .rating") == "★★★|☆☆☆|☆☆☆|☆☆☆|☆☆☆"
+}
+
+test "a finished page ignores more typing, and the next folio starts clean" {
+  tab = open_with_prints()
+  type_keys(tab, "?the cat/a/a/a/a/a/a// a ")
+  expect text_of(tab, "#best") == "Your best at Lauds is 17 points."
+  tab.click("On to Terce")
+  expect text_of(tab, ".ledger dd") == "0|0 of 14|0" and tab.is_visible("Ask the mouse (3 left)")
+  type_keys(tab, "so ")
+  expect text_of(tab, "#lines li") == "so"
+}
+
+test "a half-written page is only given up after a question" {
+  tab = open_game()
+  type_keys(tab, "the cat")
+  tab.click("Matins")
+  tab.click("Keep writing")
+  type_keys(tab, " ")
+  expect text_of(tab, "#lines li") == "the cat"
+  tab.click("Matins")
+  tab.click("Start afresh")
+  expect text_of(tab, "#lines li") == "" and text_of(tab, ".ledger dd") == "0|0 of 28|0"
+}
+
+test "the last folio leads nowhere, and can be saved as a picture" {
+  tab = open_game()
+  tab.click("Matins")
+  type_keys(tab, "a/a/a/a/a/a/a/")
+  wait(1s)
+  expect text_of(tab, ".colophon button") == "Write it again|Save a picture"
+  tab.click("Save a picture")
+  expect becomes_true(5s, () => tab.downloads().size == 1)
+  picture = tab.downloads()[0]
+  expect picture.name == "the-hour-of-matins.png" and picture.body[1..].starts_with("PNG")
+}
+
+test "records that can't be read count as none" {
+  tab = open_game()
+  tab.store(:local, "cat-helps-write.records", `{"by_folio":{"lauds":{"points":5,"stars":2}}}`)
+  tab.reload()
+  expect text_of(tab, "#stars-lauds") == "★★☆"
+  tab.store(:local, "cat-helps-write.records", `{"by_folio":{"lauds":{"points":5,"stars":9}}}`)
+  tab.reload()
+  expect text_of(tab, "#stars-lauds") == "☆☆☆"
+}

@@ -14,31 +14,55 @@ pub view Easel() {
   ></canvas>
 }
 
-fn animate(canvas: HTMLCanvasElement) {
-  pen = canvas.get_context("2d") else return
+// A full page is too slow to paint on every frame, so its still parts are kept on hidden canvases.
+type Layers { blank: Pen, dry: Pen, shown: Pen, width: F64 = 0.0, painted: scene.DryInk? = none }
 
-  // The blank page takes a while to paint, so it's kept on a canvas of its own.
-  blank = document.create_element("canvas")
-  blank_pen = blank.get_context("2d") else return
-  var last_frame = await Window.next_frame(), width = 0.0
+fn animate(canvas: HTMLCanvasElement) {
+  var layers = Layers { blank: hidden_pen(), dry: hidden_pen(), shown: pen_for(canvas) }
+  var last_frame = await Window.next_frame()
   loop {
     now = await Window.next_frame()
 
     // A hidden tab gets no frames, so a long gap counts as a short one.
     game.advance(min(now - last_frame, 250.0) / 1000.0)
     last_frame = now
-    pixels = max(F64(canvas.client_width) * window.device_pixel_ratio, layout.width)
-    if pixels != width {
-      width = pixels
-      resize(pen, width)
-      resize(blank_pen, width)
-      scene.draw_backdrop(blank_pen)
-    }
-
-    pen.clear_rect(0, 0, layout.width, layout.height)
-    pen.draw_image(blank, 0, 0, layout.width, layout.height)
-    scene.draw(pen)
+    layers.fit(max(F64(canvas.client_width) * window.device_pixel_ratio, layout.width))
+    layers.draw()
   }
+}
+
+fn pen_for(canvas: HTMLCanvasElement) -> Pen {
+  canvas.get_context("2d") else panic("this browser has no 2D canvas")
+}
+
+fn hidden_pen() -> Pen { pen_for(document.create_element("canvas")) }
+
+fn Layers.fit(edit self, width: F64) {
+  if width == @width { return }
+  @width = width
+  @painted = none
+  for pen in [@blank, @dry, @shown] { resize(pen, width) }
+  scene.draw_backdrop(@blank)
+}
+
+fn Layers.draw(edit self) {
+  ink = scene.dry_ink()
+  if @painted != ink {
+    copy_picture(@blank, @dry)
+    scene.draw_dry(@dry, ink)
+    @painted = ink
+  }
+
+  copy_picture(@dry, @shown)
+  scene.draw_wet(@shown)
+}
+
+fn copy_picture(from: Pen, to: Pen) {
+  to.save()
+  to.reset_transform()
+  to.clear_rect(0, 0, to.canvas.width, to.canvas.height)
+  to.draw_image(from.canvas, 0, 0)
+  to.restore()
 }
 
 fn resize(pen: Pen, width: F64) {

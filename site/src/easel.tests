@@ -75,3 +75,16 @@ test "a hint takes a piece of cheese from the margin" {
   wait(1s)
   expect color_at(tab, 298, 654) != cheese and color_at(tab, 256, 654) == cheese
 }
+
+test "capitals outlast a change in the window's size, but not a fresh page" {
+  tab = open_with_prints()
+  type_keys(tab, "the cat ")
+  wait(5s)
+  tab.resize(1700, 1000)
+  wait(1s)
+  expect color_in(tab, 6) == paint.vermilion
+  tab.click("Lauds")
+  tab.click("Start afresh")
+  wait(500ms)
+  expect color_in(tab, 6) != paint.vermilion
+}

@@ -1,7 +1,8 @@
 // Everything on the page, from the bottom layer to the top.
 import browser
 import ../game
-import ../rules/grid { Print }
+import ../rules/folios { Folio }
+import ../rules/grid { Print, Word }
 import ./acrobat
 import ./layout { point }
 import ./mouse
@@ -20,20 +21,60 @@ pub fn draw_backdrop(pen: Pen) {
   acrobat.draw_spilled_ink(pen)
 }
 
-pub fn draw(pen: Pen) {
-  title = "The hour of {game.folio.title}"
-  script.draw_heading(pen, paint.vermilion, title, point(layout.width / 2.0, 64.0), 48.0)
-  ages = game.page.prints_that_are(:gilded).map(print => game.age_of(print))
-  vines.draw_flowers(pen, game.folio.goal, ages)
+// The ink that has stopped moving. It only has to be drawn again when this value changes.
+pub data DryInk { folio: Folio, words: List<Word>, prints: List<Print> }
+
+pub fn dry_ink() -> DryInk {
+  DryInk {
+    folio: game.folio,
+    words: game.page.written,
+    prints: game.page.prints.filter(print => is_dry(print)),
+  }
+}
+
+fn is_dry(print: Print) -> Bool { print.square < game.page.quill and game.age_of(print) >= 1.0 }
+
+pub fn draw_dry(pen: Pen, dry: DryInk) {
+  title = "The hour of {dry.folio.title}"
+  script.draw_heading(pen, paint.vermilion, title, point(layout.width / 2.0, 60.0), 44.0)
+  vines.draw_buds(pen, dry.folio.goal)
+  for word in dry.words { writing.draw_word(pen, paint.ink, word) }
+  for print in dry.prints { draw_print(pen, print) }
+}
+
+// This part is drawn on every frame.
+pub fn draw_wet(pen: Pen) {
   writing.draw_cursor(pen, game.page, game.time)
   if game.whisper.is_empty() { writing.draw_count(pen, game.page) }
   for word in game.whisper { writing.draw_word(pen, paint.pencil, word) }
-  for word in game.page.written { writing.draw_word(pen, paint.ink, word) }
   draft_color = if game.is_misspelled { paint.vermilion } else { paint.wet_ink }
   writing.draw_word(pen, draft_color, game.page.draft())
-  for print in game.page.prints { draw_print(pen, print) }
+  for print in game.page.prints {
+    if not is_dry(print) { draw_print(pen, print) }
+  }
+
   mouse.draw(pen, game.mouse.cheeses, game.time)
   acrobat.draw(pen, game.cat, cat_face(), game.time)
+}
+
+fn draw_print(pen: Pen, print: Print) {
+  age = game.age_of(print)
+  match game.page.fate(print) {
+    :waiting => prints.draw_waiting(pen, paw_color(print), print, age)
+    :gilded => {
+      prints.draw_capital(pen, print, age)
+      earlier = game.page.prints_that_are(:gilded).count(other => other.square < print.square)
+      if earlier < game.folio.goal { vines.draw_flower(pen, earlier, game.folio.goal, age) }
+    }
+    :blotted => prints.draw_blot(pen, print, age)
+  }
+}
+
+// Once the word being typed has reached a print, its color tells what inking that word would do.
+fn paw_color(print: Print) -> Text {
+  draft = game.page.draft()
+  if draft.absorbs(print) { return "#b07d0a" }
+  if print.square < draft.end() { paint.vermilion } else { paint.ink }
 }
 
 fn cat_face() -> Face {
@@ -44,20 +85,4 @@ fn cat_face() -> Face {
   }
 
   if game.time % 4.0 > 3.85 { :blinking } else { :watchful }
-}
-
-fn draw_print(pen: Pen, print: Print) {
-  age = game.age_of(print)
-  match game.page.fate(print) {
-    :waiting => prints.draw_waiting(pen, paw_color(print), print, age)
-    :gilded => prints.draw_capital(pen, print, age)
-    :blotted => prints.draw_blot(pen, print, age)
-  }
-}
-
-// Once the word being typed has reached a print, its color tells what inking that word would do.
-fn paw_color(print: Print) -> Text {
-  draft = game.page.draft()
-  if draft.absorbs(print) { return "#b07d0a" }
-  if print.square < draft.end() { paint.vermilion } else { paint.ink }
 }

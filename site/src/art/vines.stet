@@ -49,24 +49,22 @@ fn draw_leaf(pen: Pen, index: Int) {
   pen.restore()
 }
 
-// `ages` has the age of each gilded print, in seconds. Each of them opens one bud.
-pub fn draw_flowers(pen: Pen, goal: Int, ages: [F64]) {
-  for i in 0..goal {
-    enter_side(pen, i % 2 == 1)
-    center = along(length * (F64(i / 2) + 0.5) / F64(goal.ceil_div(2)), 0.0)
-    paint.dot(pen, paint.verdigris, center, 7.0)
-    paint.dot(pen, paint.vellum, center, 5.2)
-    if ages.get(i) is some(age) {
-      growth = paint.spring((age - 0.3) / 0.7)
-      paint.flower(pen, paint.gold, center, 21.0 * growth)
-      paint.flower(
-        pen,
-        if i % 4 < 2 { paint.vermilion } else { paint.lapis },
-        center,
-        18.5 * growth,
-      )
-    }
+// The buds are numbered from the top, and alternate between the two vines.
+fn bud_center(index: Int, goal: Int) -> Point {
+  left = along(length * (F64(index / 2) + 0.5) / F64(goal.ceil_div(2)), 0.0)
+  if index % 2 == 0 { left } else { point(layout.width - left.x, left.y) }
+}
 
-    pen.restore()
+pub fn draw_buds(pen: Pen, goal: Int) {
+  for index in 0..goal {
+    paint.dot(pen, paint.verdigris, bud_center(index, goal), 7.0)
+    paint.dot(pen, paint.vellum, bud_center(index, goal), 5.2)
   }
+}
+
+pub fn draw_flower(pen: Pen, index: Int, goal: Int, age: F64) {
+  growth = paint.spring((age - 0.3) / 0.7)
+  color = if index % 4 < 2 { paint.vermilion } else { paint.lapis }
+  paint.flower(pen, paint.gold, bud_center(index, goal), 21.0 * growth)
+  paint.flower(pen, color, bud_center(index, goal), 18.5 * growth)
 }

@@ -25,7 +25,7 @@ body {
 /* The page is as large as the window's height allows. */
 #desk {
   display: grid;
-  grid-template-columns: minmax(0, max(36rem, (100dvh - 8.5rem) * 10 / 7)) 19rem;
+  grid-template-columns: minmax(0, max(36rem, (100dvh - 10.5rem) * 10 / 7)) 19rem;
   justify-content: center;
   align-content: start;
   gap: 0.6rem 1.25rem;
@@ -70,4 +70,41 @@ aside {
   flex-direction: column;
   gap: 0.8rem;
   padding-top: 0.3rem;
+}
+
+button:not(.plain, .primary, .ghost) {
+  background: rgb(245 232 200 / 0.11);
+  color: var(--cream);
+}
+
+button:not(.plain, .primary, .ghost):hover { background: rgb(245 232 200 / 0.2) }
+
+dialog {
+  border: 1px solid var(--edge);
+  background: #2d1c12;
+  color: var(--cream);
+}
+
+@media (width <= 56rem) {
+  #desk {
+    grid-template-columns: minmax(0, 1fr);
+    padding: 0.4rem 0.25rem 1rem;
+  }
+
+  #desk > header,
+  aside { padding-inline: 0.5rem }
+
+  #desk > header > nav {
+    order: 1;
+    width: 100%;
+  }
+
+  h1 { font-size: 1.4rem }
+
+  /* There's room for two lines, so that the keys don't move under a finger. */
+  #remark {
+    min-height: 2.5em;
+    font-size: 1rem;
+    line-height: 1.25;
+  }
 }

@@ -4,6 +4,7 @@ import widgets/dialog
 import ./book { Colophon, Contents }
 import ./easel { Easel }
 import ./game { Move }
+import ./keyboard { Keyboard }
 import ./ledger { Ledger }
 import ./rules/grid { Letter }
 import ./transcript { Transcript }
@@ -19,6 +20,7 @@ view Page() {
       <Easel/>
       <Transcript/>
       <p id="remark" role="status">{game.remark}</p>
+      if not game.page.is_full() { <Keyboard/> }
     </div>
     <aside>
       <Ledger/>

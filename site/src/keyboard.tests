@@ -1,0 +1,21 @@
+import test_tabs { css, open_blank_tab }
+import ./player { text_of }
+
+with test_tabs
+
+test "a phone fits the page and its keys, and can write by taps alone" {
+  tab = open_blank_tab()
+  tab.add_touch_screen()
+  tab.resize(360, 700)
+  tab.visit("/")
+  expect not tab.overflows_horizontally(css("html"))
+  keys = tab.bounding_box(css(".keyboard"))
+  expect keys.y + keys.height <= 700.0
+  for key in ["Letter z", "Letter o", "Letter o", "Letter p", "Erase", "Ink the word"] {
+    tab.tap(key)
+  }
+
+  for key in ["End the line", "Letter a"] { tab.tap(key) }
+  expect text_of(tab, "#lines li") == "zoo"
+  expect text_of(tab, "#draft") == "Typing “a” at line 2, square 1"
+}

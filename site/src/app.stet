@@ -7,6 +7,7 @@ import ./game { Move }
 import ./keyboard { Keyboard }
 import ./ledger { Ledger }
 import ./rules/grid { Letter }
+import ./sound
 import ./transcript { Transcript }
 import ./word_list { WordList }
 
@@ -15,6 +16,7 @@ view Page() {
     <header>
       <h1>"The Cat Helps Write"</h1>
       <Contents/>
+      <SoundButton/>
     </header>
     <div class="sheet">
       <Easel/>
@@ -35,6 +37,20 @@ view Page() {
     </aside>
     <dialog.ConfirmDialog/>
   </main>
+}
+
+view SoundButton() {
+  <button
+    class="ghost icon"
+    aria-label="Sound"
+    aria-pressed={sound.is_on}
+    on.click={
+      sound.toggle()
+      game.focus_desk()
+    }
+  >
+    <Icon name={if sound.is_on { icons.volume_2 } else { icons.volume_x }}/>
+  </button>
 }
 
 fn press(event: KeyEvent) {

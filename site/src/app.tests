@@ -32,3 +32,22 @@ test "capitals count as letters, but digits and shortcuts don't" {
   for key in ["shift+a", "7", "ctrl+c", "left", "t"] { tab.press(key) }
   expect text_of(tab, "#draft") == "Typing “at” at line 1, square 1"
 }
+
+test "the sound stays off once it's turned off, and its button doesn't swallow the next Space" {
+  tab = open_game()
+  type_keys(tab, "hush")
+  expect tab.attribute("Sound", "aria-pressed") == "true"
+  tab.click("Sound")
+  type_keys(tab, " ")
+  expect text_of(tab, "#lines li") == "hush"
+  tab.reload()
+  expect tab.attribute("Sound", "aria-pressed") == "false"
+}
+
+test "Enter on a focused button presses it, and doesn't end the line" {
+  tab = open_game()
+  type_keys(tab, "hush ")
+  tab.press_in("Sound", "enter")
+  expect tab.attribute("Sound", "aria-pressed") == "false"
+  expect text_of(tab, "#draft") == "Typing “” at line 1, square 6"
+}

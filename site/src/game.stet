@@ -8,6 +8,7 @@ import ./rules/lexicon
 import ./rules/manuscript { Manuscript }
 import ./rules/remarks
 import ./rules/score
+import ./sound
 
 pub type Move =
   | letter(Letter)
@@ -54,6 +55,7 @@ pub fn advance(seconds: F64) {
   @time += seconds
   print = @cat.advance(edit @page, seconds) else return
   @changed_at[print.square] = @time
+  sound.thump()
 }
 
 // Space and Enter only write while the desk has the focus, since a button would take them.
@@ -62,6 +64,8 @@ pub fn focus_desk() { Window.focus("desk") }
 pub fn play(move: Move) {
   if @page.is_full() { return }
   focus_desk()
+  sound.wake()
+  sound.scratch()
   @reaction = none
   waiting = @page.prints_that_are(:waiting)
   quill = @page.quill
@@ -77,6 +81,7 @@ fn settle(passed: [Print]) {
   @cat.notice_word()
   @reaction = remarks.for_passing(@page, passed)
   for print in passed { @changed_at[print.square] = @time }
+  sound_fates(passed)
   if @page.is_full() { records.enter(@folio, @tally) }
 }
 
@@ -93,4 +98,10 @@ fn apply(move: Move) {
     :erase_word => @page.erase_word()
     :ask_mouse => @reaction = @mouse.ask(edit @page).remark
   }
+}
+
+fn sound_fates(passed: [Print]) {
+  gilded = passed.count(print => @page.fate(print) == :gilded)
+  for i in 0..gilded { sound.chime(@tally.gilded - gilded + i, 0.12 * F64(i)) }
+  if gilded < passed.size { sound.splat() }
 }

@@ -4,6 +4,7 @@ import widgets/dialog
 import ./book { Colophon, Contents }
 import ./easel { Easel }
 import ./game { Move }
+import ./help { HelpButton, Welcome }
 import ./keyboard { Keyboard }
 import ./ledger { Ledger }
 import ./rules/grid { Letter }
@@ -16,6 +17,7 @@ view Page() {
     <header>
       <h1>"The Cat Helps Write"</h1>
       <Contents/>
+      <HelpButton/>
       <SoundButton/>
     </header>
     <div class="sheet">
@@ -33,6 +35,7 @@ view Page() {
           <Icon name={icons.rat}/>"Ask the mouse ({game.mouse.cheeses} left)"
         </button>
         <WordList/>
+        if game.page.written.is_empty() { <Welcome/> }
       }
     </aside>
     <dialog.ConfirmDialog/>

@@ -51,3 +51,8 @@ test "Enter on a focused button presses it, and doesn't end the line" {
   expect tab.attribute("Sound", "aria-pressed") == "false"
   expect text_of(tab, "#draft") == "Typing “” at line 1, square 6"
 }
+
+test "random clicks and keys never break the page" {
+  set_time_limit(120s)
+  open_game().run_random_steps(60)
+}

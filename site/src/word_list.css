@@ -48,3 +48,8 @@ b {
   color: var(--gold);
   text-transform: uppercase;
 }
+
+/* On a phone, the list goes right under the keys. */
+@media (width <= 56rem) {
+  .word-list { order: -1 }
+}

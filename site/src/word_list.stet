@@ -22,7 +22,9 @@ pub view WordList() {
     if game.page.typed.is_empty() {
       <p>"Type a first letter to see words that run through a print."</p>
     } else if @shelves.is_empty() {
-      <p>"None of the listed words fits here without a blot. Try another beginning."</p>
+      <p>
+        "None of the listed words fits here without a blot. Try another beginning, or a new line."
+      </p>
     }
   </section>
 }

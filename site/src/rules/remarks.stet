@@ -30,7 +30,7 @@ pub fn advice(page: Manuscript) -> Text {
   if page.is_full() { return "The page is finished." }
   if page.typed.is_empty() {
     return if page.written.is_empty() {
-      "Type any words you like, but reach each paw print with its own letter."
+      "Type everyday words, and try to reach each paw print with its own letter."
     } else {
       "Type the next word, or press Enter to end the line."
     }

@@ -13,3 +13,17 @@ expect words.size > 5000
 expect is_listed("a") and is_listed("quill") and is_listed("zoos")
 expect not is_listed("") and not is_listed("quil")
 expect starting_with("quil") == ["quill", "quills", "quilt", "quilts"]
+
+test "the commonest words of English are listed" {
+  common = """
+    the be to of and a in that have i it for not on with he as you do at this but his by from they
+    we say her she or an will my one all would there their what so up out if about who get which go
+    me when make can like time no just him know take people into year your good some could them see
+    other than then now look only come its over think also back after use two how our work first
+    well way even new want because any these give day most us is are was were been has had did said
+    should very much many more such here where why being does went got too own same each few long
+    little old right big high man woman child thing world life hand part place week case point fact
+    water help write love food home house girl boy eat sleep sat mat found call try ask need feel
+    """
+  expect common.words().list().filter(word => not is_listed(word)) == []
+}

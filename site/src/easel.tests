@@ -88,3 +88,16 @@ test "capitals outlast a change in the window's size, but not a fresh page" {
   wait(500ms)
   expect color_in(tab, 6) != paint.vermilion
 }
+
+test "a letter is drawn in its own square: blue while it's typed, and dark once it's inked" {
+  tab = open_with_prints()
+  type_keys(tab, "a i")
+  wait(1s)
+  expect color_at(tab, 201, 143) == paint.wet_ink and color_at(tab, 247, 143) != paint.wet_ink
+  type_keys(tab, "qq")
+  wait(1s)
+  expect color_at(tab, 201, 143) == paint.vermilion
+  type_keys(tab, "<< ")
+  wait(1s)
+  expect color_at(tab, 201, 143) == paint.ink
+}

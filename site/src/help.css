@@ -7,6 +7,8 @@ ul {
 
 b { color: var(--gold) }
 
+.welcome { margin-block: auto 5.5rem }
+
 .welcome p {
   margin: 0;
   line-height: 1.3;

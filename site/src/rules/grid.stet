@@ -24,6 +24,8 @@ pub data Word { start: Int, text: Text }
 
 // A word that's too long for the rest of its line moves whole to the next.
 pub fn place(text: Str, from: Int) -> Word {
+  claim result.text == text and result.start >= from
+
   fits = column_of(from) + text.size <= columns
   Word { start: if fits { from } else { start_of_next_line(from) }, text }
 }
@@ -37,16 +39,15 @@ pub fn Word.next_start(self) -> Int {
 }
 
 pub fn Word.is_on_one_line(self) -> Bool {
+  claim if result { column_of(@start) + @text.size <= columns }
+
   0 <= @start < @end() and line_of(@start) == line_of(@end() - 1)
 }
 
 pub fn Word.covers(self, square: Int) -> Bool { @start <= square < @end() }
 
 pub fn Word.absorbs(self, print: Print) -> Bool {
-  @covers(print.square) and @text[print.square - @start] == print.letter
-}
+  claim result == any i in 0..@text.size { @start + i == print.square and @text[i] == print.letter }
 
-// Whether this word would put a wrong letter on the print, or its space.
-pub fn Word.blots(self, print: Print) -> Bool {
-  @start <= print.square < @next_start() and not @absorbs(print)
+  @covers(print.square) and @text[print.square - @start] == print.letter
 }

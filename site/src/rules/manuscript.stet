@@ -69,6 +69,7 @@ pub fn Manuscript.erase_word(edit self) { @typed = "" }
 pub fn Manuscript.ink_word(edit self) {
   claim succeeds == (old @typed != "" and lexicon.is_listed(old @typed))
   claim if fails { identical(self, old self) } else { @written == old @written + [old @draft()] }
+  claim @prints == old @prints
 
   if @typed.is_empty() { fail Refusal.no_word }
   if not lexicon.is_listed(@typed) { fail Refusal.unlisted }
@@ -81,6 +82,7 @@ pub fn Manuscript.ink_word(edit self) {
 // Inks the word being typed, if there is one, and leaves the rest of its line empty.
 pub fn Manuscript.break_line(edit self) {
   claim if fails { identical(self, old self) } else { column_of(@quill) == 0 }
+  claim @prints == old @prints
 
   if @typed.is_empty() and column_of(@quill) == 0 { fail Refusal.empty_line }
   if not @typed.is_empty() { @ink_word() }
@@ -141,7 +143,7 @@ pub fn Manuscript.stamp(edit self, print: Print, plan: [Word]) -> Bool {
     every word in @written { not word.covers(print.square) }
   }
 
-  claim if result { not @draft().covers(print.square) }
+  claim if result { print.square > @draft().start + @typed.size }
   claim if result and @typed != "" {
     every text in lexicon.words {
       not text.starts_with(@typed) or print.square > place(text, @quill).end()

@@ -2,6 +2,10 @@ import ./helpers { page_after }
 
 type Column = Int where 0 <= it < columns
 
+fn blots(word: Word, print: Print) -> Bool {
+  word.start <= print.square <= word.end() and not word.absorbs(print)
+}
+
 // A slow model, which works forward through all the squares at which a word could start.
 fn can_absorb(prints: [Print]) -> Bool {
   var starts = Set.of([0])
@@ -9,7 +13,7 @@ fn can_absorb(prints: [Print]) -> Bool {
     if not starts.has(start) { continue }
     for text in lexicon.words {
       word = Word { start, text }
-      if word.end() <= columns and not prints.any(print => word.blots(print)) {
+      if word.end() <= columns and not prints.any(print => blots(word, print)) {
         starts.add(word.end() + 1)
       }
     }

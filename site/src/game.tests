@@ -1,4 +1,4 @@
-import test_tabs
+import test_tabs { css, wait }
 import ./player { open_with_prints, text_of, type_keys }
 
 with test_tabs
@@ -24,4 +24,15 @@ test "the mouse takes no cheese when it can't help" {
   type_keys(tab, "the cat is lazy ?")
   expect text_of(tab, "#remark") == "The mouse sees no prints ahead on this line."
   expect tab.is_visible("Ask the mouse (3 left)")
+}
+
+test "the cat's patience is counted from the latest word" {
+  set_time_limit(120s)
+  tab = open_with_prints()
+  wait(8s)
+  type_keys(tab, "a ")
+  wait(14s)
+  expect tab.count(css("#prints-waiting li")) == 2
+  wait(4s)
+  expect tab.count(css("#prints-waiting li")) == 3
 }

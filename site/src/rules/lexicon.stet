@@ -13,6 +13,10 @@ fn split_words(text: Str) -> List<Text> {
   found
 }
 
-pub fn is_listed(word: Str) -> Bool { words.has(word) }
+pub fn is_listed(word: Str) -> Bool {
+  claim result == any listed in words { listed == word }
+
+  words.has(word)
+}
 
 pub fn starting_with(prefix: Str) -> List<Text> { words.filter(word => word.starts_with(prefix)) }

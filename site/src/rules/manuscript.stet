@@ -19,10 +19,12 @@ pub type Manuscript {
   pub readonly prints: List<Print> = [],
 }
   claim 0 <= @quill <= squares
+  claim every word in @written { 0 <= word.start and word.start + word.text.size <= @quill }
   // Only listed words are written, and none is split across lines.
   claim every word in @written {
     lexicon.is_listed(word.text) and word.is_on_one_line() and word.next_start() <= @quill
   }
+  claim if @written.first() is some(first) { first.start == 0 }
   claim every i in 1..@written.size { can_follow(@written[i - 1], @written[i].start) }
   claim if @written.last() is some(last) { can_follow(last, @quill) } else { @quill == 0 }
   // The word being typed is on the page, and it isn't split either.
@@ -39,21 +41,38 @@ spec fn can_follow(word: Word, start: Int) -> Bool {
     or (start == word.end() + 1 and start < start_of_next_line(word.start))
 }
 
-pub fn Manuscript.new() -> Manuscript { Manuscript {} }
+pub fn Manuscript.new() -> Manuscript {
+  claim result.written.is_empty() and result.typed == "" and result.prints.is_empty()
+
+  Manuscript {}
+}
 
 pub fn Manuscript.is_full(self) -> Bool { @quill == squares }
 
 // The word being typed, where it would be written.
 pub fn Manuscript.draft(self) -> Word {
+  spec fits = column_of(@quill) + @typed.size <= columns
+  claim result.text == @typed
+  claim result.start == if fits { @quill } else { start_of_next_line(@quill) }
   claim @typed.is_empty() or result.is_on_one_line()
 
   place(@typed, @quill)
 }
 
-pub fn Manuscript.type_letter(edit self, letter: Letter) { @retype("{@typed}{Char(letter)}") }
+// A word can be as long as a line, except on the last line, where it can't move down.
+spec fn has_room(quill: Int, letters: Int) -> Bool { letters <= min(columns, squares - quill) }
+
+pub fn Manuscript.type_letter(edit self, letter: Letter) {
+  claim succeeds == has_room(@quill, old @typed.size + 1)
+  claim identical(self, Manuscript { ..old self, typed: @typed })
+  claim if fails { @typed == old @typed } else { @typed.bytes == old @typed.bytes + [letter] }
+
+  @retype("{@typed}{Char(letter)}")
+}
 
 // Replaces the word being typed.
 pub fn Manuscript.retype(edit self, text: Str) {
+  claim succeeds == has_room(@quill, text.size)
   claim identical(self, Manuscript { ..old self, typed: @typed })
   claim @typed == if fails { old @typed } else { text }
 
@@ -61,14 +80,25 @@ pub fn Manuscript.retype(edit self, text: Str) {
   @typed = text
 }
 
-pub fn Manuscript.erase_letter(edit self) { @typed = @typed.first_bytes(max(@typed.size - 1, 0)) }
+pub fn Manuscript.erase_letter(edit self) {
+  claim identical(self, Manuscript { ..old self, typed: @typed })
+  claim (old @typed).starts_with(@typed)
+  claim if (old @typed).bytes.last() is some('a'..='z') { @typed.size == old @typed.size - 1 }
 
-pub fn Manuscript.erase_word(edit self) { @typed = "" }
+  @typed = @typed.first_bytes(max(@typed.size - 1, 0))
+}
+
+pub fn Manuscript.erase_word(edit self) {
+  claim identical(self, Manuscript { ..old self, typed: "" })
+
+  @typed = ""
+}
 
 // Writes the word being typed for good, with its space.
 pub fn Manuscript.ink_word(edit self) {
   claim succeeds == (old @typed != "" and lexicon.is_listed(old @typed))
   claim if fails { identical(self, old self) } else { @written == old @written + [old @draft()] }
+  claim if succeeds { @quill == (old @draft()).next_start() and @typed == "" }
   claim @prints == old @prints
 
   if @typed.is_empty() { fail Refusal.no_word }
@@ -81,7 +111,15 @@ pub fn Manuscript.ink_word(edit self) {
 
 // Inks the word being typed, if there is one, and leaves the rest of its line empty.
 pub fn Manuscript.break_line(edit self) {
+  spec has_word = old @typed != ""
+  claim succeeds
+    == if has_word { lexicon.is_listed(old @typed) } else { column_of(old @quill) != 0 }
   claim if fails { identical(self, old self) } else { column_of(@quill) == 0 }
+  claim if succeeds {
+    @quill == start_of_next_line((old @draft()).start) and @typed == ""
+  }
+
+  claim @written == if succeeds and has_word { old @written + [old @draft()] } else { old @written }
   claim @prints == old @prints
 
   if @typed.is_empty() and column_of(@quill) == 0 { fail Refusal.empty_line }

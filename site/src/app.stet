@@ -3,11 +3,12 @@ import icons { Icon }
 import widgets/dialog
 import ./book { Colophon, Contents }
 import ./easel { Easel }
-import ./game { Move }
+import ./game
 import ./help { HelpButton, Welcome }
 import ./keyboard { Keyboard }
 import ./ledger { Ledger }
 import ./rules/grid { Letter }
+import ./rules/moves { Move }
 import ./sound
 import ./transcript { Transcript }
 import ./word_list { WordList }

@@ -2,22 +2,14 @@
 import ./records
 import ./rules/cat { Cat }
 import ./rules/folios { Folio }
-import ./rules/grid { Letter, Print }
+import ./rules/grid { Print }
 import ./rules/hints { Mouse }
 import ./rules/lexicon
 import ./rules/manuscript { Manuscript }
+import ./rules/moves { Move }
 import ./rules/remarks
 import ./rules/score
 import ./sound
-
-pub type Move =
-  | letter(Letter)
-  | whole_word(Text)
-  | space
-  | line_break
-  | erase_letter
-  | erase_word
-  | ask_mouse
 
 pub var folio = Folio.lauds
 pub var page = Manuscript()
@@ -86,18 +78,7 @@ fn settle(passed: [Print]) {
 }
 
 fn apply(move: Move) {
-  match move {
-    :letter(letter) => @page.type_letter(letter)
-    :whole_word(text) => {
-      @page.retype(text)
-      @page.ink_word()
-    }
-    :space => @page.ink_word()
-    :line_break => @page.break_line()
-    :erase_letter => @page.erase_letter()
-    :erase_word => @page.erase_word()
-    :ask_mouse => @reaction = @mouse.ask(edit @page).remark
-  }
+  if moves.apply(move, edit @page, edit @mouse) is some(answer) { @reaction = answer.remark }
 }
 
 fn sound_fates(passed: [Print]) {

@@ -3,7 +3,7 @@
 import random { Rng }
 import ./folios { Folio }
 import ./grid { Print, column_of, line_of, squares }
-import ./manuscript { Manuscript }
+import ./manuscript { Manuscript, carries_on }
 import ./mischief { Step }
 
 // The cat allows itself one more print each time that this many seconds pass without a word.
@@ -66,6 +66,9 @@ pub fn Cat.height(self) -> F64 {
 // Lets time pass, and returns the print that the cat made, if any.
 pub fn Cat.advance(edit self, edit page: Manuscript, seconds: F64) -> Print? {
   claim page.written == old page.written and page.typed == old page.typed
+  claim page.quill == old page.quill and carries_on(old page, page)
+  claim page.prints
+    == if result is some(print) { old page.prints + [print] } else { old page.prints }
 
   @elapsed += seconds
   @seconds_ignored += seconds

@@ -1,6 +1,6 @@
 // The mouse, which will solve one line for each piece of cheese.
 import ./grid { Word, line_of }
-import ./manuscript { Manuscript }
+import ./manuscript { Manuscript, carries_on }
 import ./planner
 
 pub table Answer | remark: Str {
@@ -18,6 +18,8 @@ pub fn Mouse.new() -> Mouse { Mouse {} }
 // A hint replaces the word being typed, which may be what the player is stuck on.
 pub fn Mouse.ask(edit self, edit page: Manuscript) -> Answer {
   claim result == :whispered or (identical(self, old self) and identical(page, old page))
+  claim page.written == old page.written and page.prints == old page.prints
+  claim page.quill == old page.quill and carries_on(old page, page)
 
   var erased = copy page
   erased.erase_word()

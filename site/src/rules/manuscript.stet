@@ -34,6 +34,40 @@ pub type Manuscript {
   claim every i in 0..@prints.size {
     every earlier in 0..i { @prints[earlier].square != @prints[i].square }
   }
+  // This covers methods that are added later, too.
+  claim every method { carries_on(old self, self) }
+
+// What any change to a page has to leave alone. Words and prints are only ever added, and only
+// where the quill hadn't yet been.
+pub spec fn carries_on(before: Manuscript, after: Manuscript) -> Bool {
+  after.quill >= before.quill
+    and after.written.size >= before.written.size
+    and after.prints.size >= before.prints.size
+    and (every i, word in after.written {
+      if i < before.written.size { word == before.written[i] } else { word.start >= before.quill }
+    })
+    and (every i, print in after.prints {
+      if i < before.prints.size { print == before.prints[i] } else { print.square >= before.quill }
+    })
+}
+
+// So what holds of one change holds of any number of them.
+pub proof fn changes_add_up(first: Manuscript, second: Manuscript, third: Manuscript) {
+  require carries_on(first, second) and carries_on(second, third)
+
+  claim carries_on(first, third)
+}
+
+// An inked word is final, a print stays in its square, and a capital or a blot stays as it is.
+pub proof fn ink_is_final(before: Manuscript, after: Manuscript) {
+  require carries_on(before, after)
+
+  claim every word in before.written { after.written.has(word) }
+  claim every print in before.prints { after.prints.has(print) }
+  claim every print in before.prints {
+    before.fate(print) == :waiting or after.fate(print) == before.fate(print)
+  }
+}
 
 // Two words have either exactly one space or one line break between them.
 spec fn can_follow(word: Word, start: Int) -> Bool {

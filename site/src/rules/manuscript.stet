@@ -174,6 +174,11 @@ pub fn Manuscript.fate(self, print: Print) -> Fate {
 
 // The prints that have this fate, in reading order.
 pub fn Manuscript.prints_that_are(self, fate: Fate) -> List<Print> {
+  claim every print in result { @prints.has(print) and @fate(print) == fate }
+  claim every print in @prints { @fate(print) != fate or result.has(print) }
+  claim result.size == @prints.count(print => @fate(print) == fate)
+  claim every i in 1..result.size { result[i - 1].square < result[i].square }
+
   @prints.filter(print => @fate(print) == fate).sorted_by(print => print.square)
 }
 

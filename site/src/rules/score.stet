@@ -1,6 +1,6 @@
 // What a page is worth.
-import ./grid { Letter }
-import ./manuscript { Manuscript }
+import ./grid { Letter, squares }
+import ./manuscript { Manuscript, carries_on }
 
 pub type Stars = Int where 0 <= it <= 3
 
@@ -11,9 +11,21 @@ table worth(letter: Letter) -> Int {
   else                     => 10
 }
 
+// README.md's rule for a word's points. It doesn't call `worth`, so that it checks that too.
+spec fn points_due(page: Manuscript, index: Int) -> Int {
+  word = page.written.get(index) else return 0
+  capitals = page.prints.filter(print => word.absorbs(print))
+  is_new = every earlier in 0..index { page.written[earlier].text != word.text }
+  for_capitals = capitals.sum(print => if print.letter is 'j' | 'q' | 'x' | 'z' { 30 } else { 10 })
+  for_capitals * capitals.size + if is_new { word.text.size } else { 0 }
+}
+
 // A word earns a point for each letter, unless it's a repeat. It also earns the worth of the prints
 // that it absorbs, multiplied by how many those are.
 pub fn word_points(page: Manuscript, index: Int) -> Int {
+  claim result == points_due(page, index)
+  claim result >= 0
+
   word = page.written[index]
   is_repeat = page.written[..index].any(earlier => earlier.text == word.text)
   absorbed = page.prints.filter(print => word.absorbs(print))
@@ -22,6 +34,13 @@ pub fn word_points(page: Manuscript, index: Int) -> Int {
 }
 
 pub fn tally(page: Manuscript) -> Tally {
+  claim result.points == range_list(0, page.written.size).sum(index => points_due(page, index))
+  claim result.gilded == page.prints.count(print => page.fate(print) == :gilded)
+  claim result.blots == page.prints.count(print => page.fate(print) == :blotted)
+
+  // No print is left out of a finished page's tally, or counted twice.
+  claim if page.is_full() { result.gilded + result.blots == page.prints.size }
+
   var points = 0
   for index in 0..page.written.size { points += word_points(page, index) }
   Tally {
@@ -32,9 +51,38 @@ pub fn tally(page: Manuscript) -> Tally {
 }
 
 pub fn Tally.stars(self, goal: Int) -> Stars {
+  require goal > 0
+  claim (result >= 1) == (@gilded >= goal.ceil_div(2))
+  claim (result >= 2) == (@gilded >= goal)
+  claim (result == 3) == (@gilded >= goal and @blots == 0)
+
   if @gilded >= goal {
     return if @blots == 0 { 3 } else { 2 }
   }
 
   if @gilded * 2 >= goal { 1 } else { 0 }
+}
+
+// Another capital never costs a star, and another blot never earns one.
+pub proof fn stars_reward_the_better_page(worse: Tally, better: Tally, goal: Int) {
+  require goal > 0 and 0 <= worse.gilded <= better.gilded <= squares
+  require 0 <= better.blots <= worse.blots
+
+  claim better.stars(goal) >= worse.stars(goal)
+}
+
+// What a word has earned stays the same, whatever is written or stamped later.
+pub proof fn points_are_final(before: Manuscript, after: Manuscript, index: Int) {
+  require carries_on(before, after) and 0 <= index < before.written.size
+
+  claim points_due(after, index) == points_due(before, index)
+
+  (word, added) = (before.written[index], after.prints[before.prints.size..])
+  prove after.written[index] == word
+  prove after.prints == before.prints + added
+  prove every print in added { not word.absorbs(print) }
+  prove added.filter(print => word.absorbs(print)).is_empty()
+  prove after.prints.filter(print => word.absorbs(print))
+    == before.prints.filter(print => word.absorbs(print))
+  prove every earlier in 0..index { after.written[earlier] == before.written[earlier] }
 }

@@ -19,4 +19,8 @@ pub fn is_listed(word: Str) -> Bool {
   words.has(word)
 }
 
-pub fn starting_with(prefix: Str) -> List<Text> { words.filter(word => word.starts_with(prefix)) }
+pub fn starting_with(prefix: Str) -> List<Text> {
+  claim every word in result { is_listed(word) and word.starts_with(prefix) }
+
+  words.filter(word => word.starts_with(prefix))
+}

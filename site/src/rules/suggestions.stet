@@ -6,9 +6,27 @@ import ./manuscript { Manuscript }
 // Some of the words that have one length, and how many there are in all.
 pub data Shelf { key length: Int, words: List<Word>, total: Int }
 
+// The word is listed, finishes what's typed where it stands, and absorbs each print that the quill
+// would pass in inking it.
+pub spec fn is_harmless(page: Manuscript, word: Word) -> Bool {
+  lexicon.is_listed(word.text)
+    and word.text.starts_with(page.typed)
+    and word.start == page.draft().start
+    and word == place(word.text, page.quill)
+    and word.is_on_one_line()
+    and word.end() <= squares
+    and every print in page.prints {
+      not (page.quill <= print.square < word.next_start()) or word.absorbs(print)
+    }
+}
+
 // These fit the line, finish what's typed, and blot nothing. Thinking of a word for a print is the
 // game, so one that absorbs a print is only offered once the player has begun it.
 fn offered(page: Manuscript) -> List<Word> {
+  claim every word in result {
+    if 1 <= word.text.size <= lexicon.longest_word { is_harmless(page, word) }
+  }
+
   waiting = page.prints_that_are(:waiting)
   start = page.draft().start
   lexicon.starting_with(page.typed)
@@ -20,9 +38,17 @@ fn offered(page: Manuscript) -> List<Word> {
 }
 
 pub fn shelves(page: Manuscript) -> List<Shelf> {
+  claim every shelf in result {
+    every word in shelf.words { word.text.size == shelf.length and is_harmless(page, word) }
+  }
+
   all = offered(page)
   var found = List<Shelf>()
   for length in 1..=lexicon.longest_word {
+    invariant every shelf in found {
+      every word in shelf.words { word.text.size == shelf.length and is_harmless(page, word) }
+    }
+
     words = all.filter(word => word.text.size == length)
     if words.is_empty() { continue }
     found.push(Shelf {
@@ -43,6 +69,8 @@ table shelf_size(length: Int) -> Int {
 
 // Picks evenly from the whole alphabet. Each `shift` gives a different pick.
 fn sample(words: [Word], count: Int, shift: Int) -> List<Word> {
+  claim every word in result { words.has(word) }
+
   if words.size <= count { return words }
   stride = words.size / count
   List.filled_by(count, i => words[i * stride + (shift * 7 + 3) % stride])

@@ -28,3 +28,27 @@ test "a long shelf shows a few different words, and counts them all" {
   longest = shelves(Manuscript())[7]
   expect longest.total > 300 and Set.of(longest.words).size == 3
 }
+
+// A slow model, which inks the word on a copy of the page and looks at what came of it.
+fn would_be_offered(page: Manuscript, text: Str) -> Bool {
+  if not text.starts_with(page.typed) { return false }
+  var inked = copy page
+  inked.retype(text) catch _ { return false }
+  inked.ink_word()
+  gives_away = page.typed == "" and inked.prints_that_are(:gilded) != page.prints_that_are(:gilded)
+  inked.written.last()?.start == page.draft().start
+    and inked.prints_that_are(:blotted) == page.prints_that_are(:blotted)
+    and not gives_away
+}
+
+test "the shelves count every word that could be inked without a blot" {
+  keys = each("", "s", "the dog ", "the tea is a f", "the tea is a ", "the tea is a strong")
+  var page = page_with_t("")
+  expect page.stamp(Print { square: 18, letter: 's' }, plan_from(18, "so"))
+  press(edit page, keys)
+  expected = lexicon.words.filter(text => would_be_offered(page, text))
+  expect not expected.is_empty() and shelves(page).sum(shelf => shelf.total) == expected.size
+  for shelf in shelves(page) {
+    expect shelf.total == expected.count(text => text.size == shelf.length)
+  }
+}

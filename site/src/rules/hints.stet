@@ -13,13 +13,24 @@ pub table Answer | remark: Str {
 pub type Mouse { pub readonly cheeses: Int = 3, paid_line: Int? = none }
   claim @cheeses >= 0
 
-pub fn Mouse.new() -> Mouse { Mouse {} }
+pub fn Mouse.new() -> Mouse {
+  claim result.cheeses == 3 and result.paid_line is none
+
+  Mouse {}
+}
 
 // A hint replaces the word being typed, which may be what the player is stuck on.
 pub fn Mouse.ask(edit self, edit page: Manuscript) -> Answer {
   claim result == :whispered or (identical(self, old self) and identical(page, old page))
   claim page.written == old page.written and page.prints == old page.prints
   claim page.quill == old page.quill and carries_on(old page, page)
+
+  // A piece of cheese is only taken for a hint, and only once for a line.
+  spec is_paid = old @paid_line == line_of(old page.quill)
+  claim @cheeses == old @cheeses - if result == :whispered and not is_paid { 1 } else { 0 }
+  claim if result == :whispered { page.typed == "" and not @whisper(page).is_empty() }
+  claim if result == :no_cheese { @cheeses == 0 and not is_paid }
+  claim if result == :no_prints { planner.finishes_line(page, []) }
 
   var erased = copy page
   erased.erase_word()
@@ -37,5 +48,8 @@ pub fn Mouse.ask(edit self, edit page: Manuscript) -> Answer {
 
 // The hint follows the page, so it stays right when the cat adds a print.
 pub fn Mouse.whisper(self, page: Manuscript) -> List<Word> {
+  claim result.is_empty() or planner.finishes_line(page, result)
+  claim result.is_empty() or @paid_line == line_of(page.quill)
+
   if @paid_line == line_of(page.quill) { planner.finish_line(page) else [] } else { [] }
 }

@@ -12,13 +12,66 @@ type Search {
   // The columns from which every word has been tried. Skipping them keeps the search short.
   dead_ends: Set<Int> = Set(),
 }
+  claim @wanted.size == columns
+
+// The plan is listed words, a space apart, that stay on this line. The first is at `start`, and
+// begins with `prefix`.
+spec fn is_writable(plan: [Word], line: Int, start: Int, prefix: Str) -> Bool {
+  (plan.is_empty() or (plan[0].start == start and plan[0].text.starts_with(prefix)))
+    and (every i in 1..plan.size {
+      plan[i].start == plan[i - 1].start + plan[i - 1].text.size + 1
+    })
+    and every word in plan {
+      lexicon.is_listed(word.text)
+        and start <= word.start
+        and word.start + word.text.size <= (line + 1) * columns
+    }
+}
+
+spec fn puts_letter(plan: [Word], square: Int, letter: u8) -> Bool {
+  any word in plan {
+    0 <= square - word.start < word.text.size and word.text[square - word.start] == letter
+  }
+}
+
+// The player could write this plan next, and it would absorb every waiting print on the line.
+pub spec fn finishes_line(page: Manuscript, plan: [Word]) -> Bool {
+  line = line_of(page.quill)
+  is_writable(plan, line, page.quill, page.typed) and every print in page.prints {
+    print.square < page.quill
+      or line_of(print.square) != line
+      or puts_letter(plan, print.square, print.letter)
+  }
+}
 
 // Finds words that carry on from what's typed, and absorb each of `prints` that's on this line.
 pub fn find_plan(page: Manuscript, line: Int, prints: [Print]) -> List<Word>? {
+  spec agree = every one in prints {
+    every other in prints { one.square != other.square or one == other }
+  }
+
+  claim if result is some(plan) {
+    opening = fair_play.opening(page, line)
+    line >= line_of(page.draft().start) and is_writable(plan, line, opening.start, opening.text)
+  }
+
+  claim if agree and result is some(plan) {
+    every print in prints {
+      line_of(print.square) != line or puts_letter(plan, print.square, print.letter)
+    }
+  }
+
   if line < line_of(page.draft().start) { return none }
   begun = fair_play.opening(page, line)
   var search = Search { line }
-  for print in prints {
+  for at, print in prints {
+    invariant search.line == line and search.wanted.size == columns
+    invariant every done in prints[..at] {
+      line_of(done.square) != line
+        or (done.square >= begun.start
+          and (not agree or search.wanted[column_of(done.square)] == done.letter))
+    }
+
     if line_of(print.square) != line { continue }
     if print.square < begun.start { return none }
     search.wanted[column_of(print.square)] = print.letter
@@ -29,14 +82,27 @@ pub fn find_plan(page: Manuscript, line: Int, prints: [Print]) -> List<Word>? {
 
 // Finds words for the rest of the line that's being written.
 pub fn finish_line(page: Manuscript) -> List<Word>? {
+  claim if result is some(plan) { finishes_line(page, plan) }
+
   find_plan(page, line_of(page.quill), page.prints_that_are(:waiting))
 }
 
 fn Search.words_from(edit self, column: Int, prefix: Str) -> List<Word>? {
+  proved require column >= 0
+  claim @line == old @line and @wanted == old @wanted
+  claim if result is some(plan) { is_writable(plan, @line, @line * columns + column, prefix) }
+  claim if result is some(plan) {
+    every at in column..columns {
+      if @wanted[at] is some(letter) { puts_letter(plan, @line * columns + at, letter) }
+    }
+  }
+
   if @is_done_at(column) { return [] }
   if @dead_ends.has(column) { return none }
   start = @line * columns + column
   for i in 0..lexicon.words.size {
+    invariant @line == old @line and @wanted == old @wanted
+
     // Each square begins at its own place in the list, or every plan would be "a a a a".
     text = lexicon.words[(i + (start + 1) * 1931) % lexicon.words.size]
     if not text.starts_with(prefix) or not @allows(text, column) { continue }
@@ -54,7 +120,18 @@ fn Search.is_done_at(self, column: Int) -> Bool {
 }
 
 // Whether the word fits here, agrees with the prints under it, and has none under its space.
+spec fn fits(wanted: [Letter?], text: Str, column: Int) -> Bool {
+  end = column + text.size
+  0 <= column
+    and end <= wanted.size
+    and (end == wanted.size or wanted[end] is none)
+    and every at in column..end { wanted[at] is none or wanted[at] == text[at - column] }
+}
+
 fn Search.allows(self, text: Str, column: Int) -> Bool {
+  proved require column >= 0
+  claim result == fits(@wanted, text, column)
+
   end = column + text.size
   if end > columns or (end < columns and @wanted[end] is not none) { return false }
   for at in column..end {

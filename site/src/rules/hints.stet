@@ -29,8 +29,13 @@ pub fn Mouse.ask(edit self, edit page: Manuscript) -> Answer {
   spec is_paid = old @paid_line == line_of(old page.quill)
   claim @cheeses == old @cheeses - if result == :whispered and not is_paid { 1 } else { 0 }
   claim if result == :whispered { page.typed == "" and not @whisper(page).is_empty() }
+
+  // Each excuse is true.
   claim if result == :no_cheese { @cheeses == 0 and not is_paid }
-  claim if result == :no_prints { planner.finishes_line(page, []) }
+  claim if result == :no_prints { planner.finishes_line(page, "", []) }
+  claim if result == :hopeless {
+    every plan: List<Word> { not planner.finishes_line(page, "", plan) }
+  }
 
   var erased = copy page
   erased.erase_word()
@@ -48,7 +53,7 @@ pub fn Mouse.ask(edit self, edit page: Manuscript) -> Answer {
 
 // The hint follows the page, so it stays right when the cat adds a print.
 pub fn Mouse.whisper(self, page: Manuscript) -> List<Word> {
-  claim result.is_empty() or planner.finishes_line(page, result)
+  claim result.is_empty() or planner.finishes_line(page, page.typed, result)
   claim result.is_empty() or @paid_line == line_of(page.quill)
 
   if @paid_line == line_of(page.quill) { planner.finish_line(page) else [] } else { [] }

@@ -1,9 +1,11 @@
-// Searches for words that absorb a line's prints. Nothing here is trusted, since
-// `Manuscript.stamp` checks each plan that it's given.
+// Searches for words that absorb a line's prints. `Manuscript.stamp` checks each of the cat's
+// plans, but the mouse's hints rest on the claims here.
 import ./fair_play
-import ./grid { Letter, Print, Word, column_of, columns, line_of }
+import ./grid { Letter, Print, Word, column_of, columns, line_of, lines }
 import ./lexicon
 import ./manuscript { Manuscript }
+
+part proofs/planner
 
 type Search {
   line: Int,
@@ -12,7 +14,7 @@ type Search {
   // The columns from which every word has been tried. Skipping them keeps the search short.
   dead_ends: Set<Int> = Set(),
 }
-  claim @wanted.size == columns
+  claim @line >= 0 and @wanted.size == columns
 
 // The plan is listed words, a space apart, that stay on this line. The first is at `start`, and
 // begins with `prefix`.
@@ -34,10 +36,17 @@ spec fn puts_letter(plan: [Word], square: Int, letter: u8) -> Bool {
   }
 }
 
-// The player could write this plan next, and it would absorb every waiting print on the line.
-pub spec fn finishes_line(page: Manuscript, plan: [Word]) -> Bool {
+spec fn absorbs_line(plan: [Word], line: Int, prints: [Print]) -> Bool {
+  every print in prints {
+    line_of(print.square) != line or puts_letter(plan, print.square, print.letter)
+  }
+}
+
+// With these letters typed, the player could write this plan, and it would absorb every print
+// that's waiting on the quill's line.
+pub spec fn finishes_line(page: Manuscript, typed: Str, plan: [Word]) -> Bool {
   line = line_of(page.quill)
-  is_writable(plan, line, page.quill, page.typed) and every print in page.prints {
+  is_writable(plan, line, page.quill, typed) and every print in page.prints {
     print.square < page.quill
       or line_of(print.square) != line
       or puts_letter(plan, print.square, print.letter)
@@ -55,9 +64,13 @@ pub fn find_plan(page: Manuscript, line: Int, prints: [Print]) -> List<Word>? {
     line >= line_of(page.draft().start) and is_writable(plan, line, opening.start, opening.text)
   }
 
-  claim if agree and result is some(plan) {
-    every print in prints {
-      line_of(print.square) != line or puts_letter(plan, print.square, print.letter)
+  claim if agree and result is some(plan) { absorbs_line(plan, line, prints) }
+
+  claim if result is none and line_of(page.draft().start) <= line <= lines {
+    opening = fair_play.opening(page, line)
+    every plan: List<Word> {
+      not (is_writable(plan, line, opening.start, opening.text)
+        and absorbs_line(plan, line, prints))
     }
   }
 
@@ -66,6 +79,14 @@ pub fn find_plan(page: Manuscript, line: Int, prints: [Print]) -> List<Word>? {
   var search = Search { line }
   for at, print in prints {
     invariant search.line == line and search.wanted.size == columns
+    invariant every column in 0..columns {
+      if search.wanted[column] is some(letter) {
+        any asked in prints {
+          asked.square == line * columns + column and asked.letter == letter
+        }
+      }
+    }
+
     invariant every done in prints[..at] {
       line_of(done.square) != line
         or (done.square >= begun.start
@@ -77,19 +98,39 @@ pub fn find_plan(page: Manuscript, line: Int, prints: [Print]) -> List<Word>? {
     search.wanted[column_of(print.square)] = print.letter
   }
 
+  prove every plan: List<Word> {
+    if line <= lines
+        and is_writable(plan, line, begun.start, begun.text)
+        and absorbs_line(plan, line, prints) {
+      can_finish(search.wanted, column_of(begun.start), begun.text)
+    }
+  } by {
+    a_plan_can_finish(search.wanted, line, column_of(begun.start), begun.text, plan)
+  }
+
   search.words_from(column_of(begun.start), begun.text)
 }
 
 // Finds words for the rest of the line that's being written.
 pub fn finish_line(page: Manuscript) -> List<Word>? {
-  claim if result is some(plan) { finishes_line(page, plan) }
+  claim if result is some(plan) { finishes_line(page, page.typed, plan) }
+  claim if result is none and page.draft().start == page.quill {
+    every plan: List<Word> { not finishes_line(page, page.typed, plan) }
+  }
 
   find_plan(page, line_of(page.quill), page.prints_that_are(:waiting))
 }
 
 fn Search.words_from(edit self, column: Int, prefix: Str) -> List<Word>? {
   proved require column >= 0
+  proved require every dead in @dead_ends { not can_finish(@wanted, dead, "") }
+  proved require prefix == "" or @dead_ends.is_empty()
   claim @line == old @line and @wanted == old @wanted
+  claim if result is none { not can_finish(@wanted, column, prefix) }
+  claim if prefix == "" {
+    every dead in @dead_ends { not can_finish(@wanted, dead, "") }
+  }
+
   claim if result is some(plan) { is_writable(plan, @line, @line * columns + column, prefix) }
   claim if result is some(plan) {
     every at in column..columns {
@@ -102,6 +143,10 @@ fn Search.words_from(edit self, column: Int, prefix: Str) -> List<Word>? {
   start = @line * columns + column
   for i in 0..lexicon.words.size {
     invariant @line == old @line and @wanted == old @wanted
+    invariant every dead in @dead_ends { not can_finish(@wanted, dead, "") }
+    invariant every tried in 0..i {
+      not leads_on(@wanted, column, prefix, lexicon.words[turn(tried, start, lexicon.words.size)])
+    }
 
     // Each square begins at its own place in the list, or every plan would be "a a a a".
     text = lexicon.words[(i + (start + 1) * 1931) % lexicon.words.size]
@@ -109,6 +154,12 @@ fn Search.words_from(edit self, column: Int, prefix: Str) -> List<Word>? {
     var plan = @words_from(column + text.size + 1, "") else continue
     plan.insert(0, Word { start, text })
     return plan
+  }
+
+  prove every index in 0..lexicon.words.size {
+    not leads_on(@wanted, column, prefix, lexicon.words[index])
+  } by {
+    every_word_gets_a_turn(index, start, lexicon.words.size)
   }
 
   @dead_ends.add(column)

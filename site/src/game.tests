@@ -1,5 +1,5 @@
 import test_tabs { css, wait }
-import ./player { open_with_prints, text_of, type_keys }
+import ./player { open_game, open_with_prints, text_of, type_keys }
 
 with test_tabs
 
@@ -35,4 +35,31 @@ test "the cat's patience is counted from the latest word" {
   expect tab.count(css("#prints-waiting li")) == 2
   wait(4s)
   expect tab.count(css("#prints-waiting li")) == 3
+}
+
+// The cat takes off for square 6 after a second, and a leap takes just over half of one.
+test "the cat turns in the air as soon as the writing needs its square" {
+  set_time_limit(120s)
+  keys = each("a/a/a/a/", "abcdefghijklmnop")
+  tab = open_game()
+  tab.set_frame_rate(20)
+  wait(1100ms)
+  expect tab.count(css("#prints-waiting li")) == 0
+  type_keys(tab, keys)
+  wait(700ms)
+
+  // If it weren't told, it would only have turned on reaching square 6, and would still be flying.
+  expect tab.count(css("#prints-waiting li")) == 1
+  expect not text_of(tab, "#prints-waiting li").contains("line 1,")
+}
+
+test "the cat keeps its course if the writing leaves room for its print" {
+  tab = open_game()
+  tab.set_frame_rate(20)
+  wait(1100ms)
+  type_keys(tab, "<")
+  wait(500ms)
+
+  // A leap that began with that key wouldn't have ended yet.
+  expect text_of(tab, "#prints-waiting li") == "A at line 1, square 6"
 }

@@ -1,6 +1,7 @@
 // How the cat gets about. It leaps from the bottom margin, and lands with all four paws in one
 // square, so the only squares that it touches are those where it leaves a print.
 import random { Rng }
+import ./fair_play
 import ./folios { Folio }
 import ./grid { Print, column_of, line_of, squares }
 import ./manuscript { Manuscript, carries_on }
@@ -63,12 +64,19 @@ pub fn Cat.height(self) -> F64 {
   max(4.0 * @progress(), @takeoff_height) * (1.0 - @progress())
 }
 
+// If the cat is pouncing, the page would accept its print.
+spec fn Cat.aims_fairly(self, page: Manuscript) -> Bool {
+  :pouncing(step) = @activity else return true
+  fair_play.is_fair(page, step.print, step.plan)
+}
+
 // Lets time pass, and returns the print that the cat made, if any.
 pub fn Cat.advance(edit self, edit page: Manuscript, seconds: F64) -> Print? {
   claim page.written == old page.written and page.typed == old page.typed
   claim page.quill == old page.quill and carries_on(old page, page)
   claim page.prints
     == if result is some(print) { old page.prints + [print] } else { old page.prints }
+  claim if (old self).aims_fairly(old page) { @aims_fairly(page) }
 
   @elapsed += seconds
   @seconds_ignored += seconds
@@ -93,6 +101,8 @@ pub fn Cat.advance(edit self, edit page: Manuscript, seconds: F64) -> Print? {
 // Call this whenever the writing changes. If the cat's step is no longer fair, it twists in the
 // air.
 pub fn Cat.notice_writing(edit self, page: Manuscript) {
+  claim @aims_fairly(page)
+
   :pouncing(step) = copy @activity else return
   if mischief.step_for(page, step.print) is some(replanned) {
     @activity = :pouncing(replanned)

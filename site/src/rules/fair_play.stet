@@ -6,6 +6,10 @@ import ./manuscript { Manuscript }
 // Even between words, the cat leaves this many squares free in front of the quill.
 const elbow_room = 3
 
+pub spec fn is_fair(page: Manuscript, print: Print, plan: [Word]) -> Bool {
+  is_clear(page, print.square) and is_rescue(page, print, plan)
+}
+
 // The first square that's past the word being typed and its space, however that word is finished.
 pub fn first_safe_square(page: Manuscript) -> Int {
   nearest = page.draft().end() + elbow_room

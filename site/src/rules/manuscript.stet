@@ -187,6 +187,7 @@ pub fn Manuscript.prints_that_are(self, fate: Fate) -> List<Print> {
 pub fn Manuscript.stamp(edit self, print: Print, plan: [Word]) -> Bool {
   claim identical(self, Manuscript { ..old self, prints: @prints })
   claim @prints == if result { old @prints + [print] } else { old @prints }
+  claim result == fair_play.is_fair(old self, print, plan)
 
   // The plan is listed words, a space apart, that carry on from the writing and stay on the line.
   spec line = line_of(print.square)
@@ -213,6 +214,11 @@ pub fn Manuscript.stamp(edit self, print: Print, plan: [Word]) -> Bool {
         or (any word in @written { word.absorbs(other) })
         or (any word in plan { word.absorbs(other) })
     }
+  }
+
+  // So a line that has a blot gets no more prints.
+  claim if result {
+    every other in @prints { line_of(other.square) != line or @fate(other) != :blotted }
   }
 
   // The paw touches no writing, nor the word being typed, however that word is finished.

@@ -14,6 +14,10 @@ pub data Step { print: Print, plan: List<Word> }
 
 // Gives none if the print wouldn't be fair.
 pub fn step_for(page: Manuscript, print: Print) -> Step? {
+  claim if result is some(step) {
+    step.print == print and fair_play.is_fair(page, print, step.plan)
+  }
+
   if not fair_play.is_clear(page, print.square) { return none }
   prints = page.prints_that_are(:waiting) + [print]
   plan = try planner.find_plan(page, line_of(print.square), prints)
@@ -22,6 +26,10 @@ pub fn step_for(page: Manuscript, print: Print) -> Step? {
 
 // Tries a few prints at random, and gives the first that's fair.
 pub fn choose_step(page: Manuscript, letters: Str, edit rng: Rng) -> Step? {
+  claim if result is some(step) {
+    letters.bytes.has(step.print.letter) and fair_play.is_fair(page, step.print, step.plan)
+  }
+
   nearest = fair_play.first_safe_square(page)
   if nearest >= squares { return none }
   for _ in 0..tries {

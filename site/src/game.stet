@@ -60,9 +60,10 @@ pub fn play(move: Move) {
   sound.scratch()
   @reaction = none
   waiting = @page.prints_that_are(:waiting)
-  quill = @page.quill
+  (quill, words) = (@page.quill, @page.written.size)
   apply(move) catch refusal { @reaction = remarks.for_refusal(@page, refusal) }
   @cat.notice_writing(@page)
+  if @page.written.size > words { @cat.notice_word() }
   if @page.quill > quill {
     settle(waiting.filter(print => @page.fate(print) != :waiting))
   }
@@ -70,7 +71,6 @@ pub fn play(move: Move) {
 
 // The quill has moved on, past these prints.
 fn settle(passed: [Print]) {
-  @cat.notice_word()
   @reaction = remarks.for_passing(@page, passed)
   for print in passed { @changed_at[print.square] = @time }
   sound_fates(passed)

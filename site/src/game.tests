@@ -37,6 +37,18 @@ test "the cat's patience is counted from the latest word" {
   expect tab.count(css("#prints-waiting li")) == 3
 }
 
+test "a line break with no word doesn't renew the cat's patience" {
+  set_time_limit(120s)
+  tab = open_with_prints()
+  type_keys(tab, "a ")
+  wait(6s)
+  type_keys(tab, "/")
+  wait(8s)
+  expect tab.count(css("#prints-waiting li")) == 2
+  wait(4s)
+  expect tab.count(css("#prints-waiting li")) == 3
+}
+
 // The cat takes off for square 6 after a second, and a leap takes just over half of one.
 test "the cat turns in the air as soon as the writing needs its square" {
   set_time_limit(120s)

@@ -40,12 +40,16 @@ fn square_in(text: Str) -> Int {
   (numbers[0] - 1) * 18 + numbers[1] - 1
 }
 
+pub fn waiting_prints(tab: BrowserTab) -> List<Print> {
+  tab.texts(css("#prints-waiting li"))
+    .map(text => Print { square: square_in(text), letter: text.lower_ascii()[0] })
+}
+
 // Reads the prints off the page, and writes one word toward absorbing them. `mirror` is the
 // player's own copy of the writing.
 pub fn play_good_word(tab: BrowserTab, edit mirror: Manuscript) {
   wait(4s)
-  prints = tab.texts(css("#prints-waiting li"))
-    .map(text => Print { square: square_in(text), letter: text.lower_ascii()[0] })
+  prints = waiting_prints(tab)
   plan = planner.find_plan(mirror, line_of(mirror.quill), prints) else panic("an unfair line")
   keys = "{plan.first()?.text else "a"} "
   type_keys(tab, keys)

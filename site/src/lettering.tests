@@ -1,0 +1,73 @@
+// What a player would read on the canvas.
+import test_tabs { css, wait }
+import ./player { open_game, open_with_prints, type_keys, waiting_prints }
+import ./reader { Reader }
+
+with test_tabs
+
+test "each of the small letters is inked in its own square, on its own line" {
+  set_time_limit(180s)
+  tab = open_game()
+  lines = ["the quick", "brown", "fox", "jumps", "over", "a lazy", "dog"]
+  type_keys(tab, lines.join("/") + "/")
+  wait(1s)
+  for i, line in lines {
+    expect Reader(tab).text(:inked, i + 1, 1, line.size + 1) == "{line} "
+  }
+}
+
+test "the word being typed is drawn whole on the next line once it outgrows its own" {
+  set_time_limit(180s)
+  tab = open_game()
+  reader = Reader(tab)
+  type_keys(tab, "a/the cat is not bad")
+  wait(500ms)
+  expect reader.text(:typed, 2, 16, 18) == "bad" and reader.text(:typed, 3, 1, 1) == " "
+  type_keys(tab, "g")
+  wait(250ms)
+  expect reader.text(:typed, 2, 16, 18) == "   " and reader.text(:typed, 3, 1, 4) == "badg"
+}
+
+test "a paw print shows its letter, and so does the capital that it becomes" {
+  set_time_limit(180s)
+  tab = open_with_prints()
+  reader = Reader(tab)
+  expect reader.letter(:stamped, 1, 6) == "A" and reader.letter(:stamped, 1, 12) == "L"
+  type_keys(tab, "the cat is lazy/a/a/a/a/a/a/")
+  wait(2s)
+  expect reader.letter(:gilded, 1, 6) == "A" and reader.letter(:gilded, 1, 12) == "L"
+}
+
+test "each of the 26 letters can be read on a paw print" {
+  set_time_limit(300s)
+  tab = open_game()
+
+  // These letters are small, so they're read from a sharper screen.
+  tab.resize(1280, 800, pixel_ratio: 2.0)
+  var seen = Set<u8>()
+  while seen.size < 26 {
+    tab.click("Matins")
+    wait(10s)
+    for print in waiting_prints(tab) {
+      if seen.has(print.letter) { continue }
+      seen.add(print.letter)
+      shown = Reader(tab).letter(:stamped, print.square / 18 + 1, print.square % 18 + 1)
+      expect shown == "{Char(print.letter)}".upper_ascii()
+    }
+  }
+}
+
+test "the mouse pencils its words into the squares where they'd be written" {
+  set_time_limit(180s)
+  tab = open_with_prints()
+  reader = Reader(tab)
+  expect reader.text(:pencilled, 1, 7, 8) == "  "
+  type_keys(tab, "?")
+  wait(500ms)
+  hint = tab.texts(css("#whisper"))[0].replace("The mouse suggests: ", "") + " "
+
+  // The paws hide the letters in squares 6 and 12.
+  expect reader.text(:pencilled, 1, 1, 5) == hint[..5]
+  expect reader.text(:pencilled, 1, 7, 11) == hint[6..11]
+  expect reader.text(:pencilled, 1, 13, hint.size) == hint[12..]
+}

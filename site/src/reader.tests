@@ -1,0 +1,91 @@
+// Reads letters off the canvas, by comparing its pixels with the tracings in alphabet.txt. It uses
+// none of the code that draws them, so it doesn't share that code's mistakes.
+import test_tabs { BrowserTab, TestColor, css }
+
+// The ways that a letter is drawn. `drop` is how far it sits below the middle of its square. A pixel
+// is part of it if its channels differ from `color` by less than `slack` in all. It may differ from
+// its tracing at `strays` of the 143 points, which is more on a paw, where it's small and tilted.
+pub table Hand | color: Int | slack: Int | size: F64 | drop: F64 | strays: Int {
+  inked        | 0x2e1d14   | 140        | 46.0      | 0.0 | 5
+  typed        | 0x1f4694   | 110        | 46.0      | 0.0 | 5
+  pencilled    | 0xb3a48c   | 45         | 46.0      | 0.0 | 5
+  stamped      | 0xfff6dc   | 400        | 33.0      | 5.5 | 24
+  gilded       | 0xffe596   | 90         | 44.0      | 0.0 | 5
+}
+
+// The tracings were taken from the canvas, and checked by eye. If you reshape a letter, a failing
+// test prints its new one.
+const alphabet: Str = embed "alphabet.txt"
+
+// Each band of the file has a line of letters, above their tracings.
+fn known_tracings() -> List<(Text, Text)> {
+  var known = List<(Text, Text)>()
+  for band in alphabet.split_text("\n\n") {
+    rows = band.lines().map(row => row.words().list())
+    for i, letter in rows[0] {
+      known.push((letter, rows[1..].map(row => row[i]).join("\n") + "\n"))
+    }
+  }
+
+  known
+}
+
+pub type Reader { tab: BrowserTab, scale: F64 }
+
+pub fn Reader.new(tab: BrowserTab) -> Reader {
+  Reader { tab, scale: tab.bounding_box(css("canvas")).width / 1000.0 }
+}
+
+// The color this far from the middle of a square. Lines and squares are counted from 1.
+pub fn Reader.color(self, line: Int, square: Int, x: F64, y: F64) -> TestColor {
+  (across, down) = (F64(63 + 46 * square) + x, F64(81 + 60 * line) + y)
+  @tab.color_at(css("canvas"), across * @scale, down * @scale)
+}
+
+// What the hand has written in these squares, with a space for each that it has left empty.
+pub fn Reader.text(self, hand: Hand, line: Int, first: Int, last: Int) -> Text {
+  var found = ""
+  for square in first..=last { found.add(@letter(hand, line, square)) }
+  found
+}
+
+// A shape that's like no letter is given as its tracing.
+pub fn Reader.letter(self, hand: Hand, line: Int, square: Int) -> Text {
+  seen = @tracing(hand, line, square)
+  if not seen.has('#') { return " " }
+  likenesses = known_tracings().map(((letter, known)) => (mismatches(seen, known), letter))
+  (count, letter) = likenesses.min() else panic("alphabet.txt is empty")
+  if count <= hand.strays { letter } else { "\n{seen}" }
+}
+
+fn mismatches(seen: Str, known: Str) -> Int {
+  var count = 0
+  for i, mark in seen.bytes {
+    if mark != known[i] { count += 1 }
+  }
+
+  count
+}
+
+// A "#" for each point of a grid that the hand has marked, and a "." for the others, row by row.
+fn Reader.tracing(self, hand: Hand, line: Int, square: Int) -> Text {
+  tilt = if hand == :stamped { F64(((line - 1) * 18 + square - 1) * 7 % 5 - 2) * 0.07 } else { 0.0 }
+  step = hand.size / 46.0 * 3.0
+  var marks = ""
+  for row in -6..=6 {
+    for column in -5..=5 {
+      (x, y) = (F64(column) * step + 0.25, F64(row) * step + hand.drop + 0.25)
+      seen = @color(line, square, x * tilt.cos() - y * tilt.sin(), x * tilt.sin() + y * tilt.cos())
+      marks.push(if difference(seen, hand.color) < hand.slack { '#' } else { '.' })
+    }
+
+    marks.push('\n')
+  }
+
+  marks
+}
+
+fn difference(seen: TestColor, color: Int) -> Int {
+  (red, green, blue) = (color >> 16, (color >> 8) & 255, color & 255)
+  (seen.r - red).abs() + (seen.g - green).abs() + (seen.b - blue).abs()
+}

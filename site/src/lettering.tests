@@ -71,3 +71,17 @@ test "the mouse pencils its words into the squares where they'd be written" {
   expect reader.text(:pencilled, 1, 7, 11) == hint[6..11]
   expect reader.text(:pencilled, 1, 13, hint.size) == hint[12..]
 }
+
+test "the empty squares up to the next print are numbered from the start of the word" {
+  set_time_limit(180s)
+  tab = open_with_prints()
+  reader = Reader(tab)
+  type_keys(tab, "abcdef")
+  wait(500ms)
+
+  // These are 8, 9, 10 and 11, and there's none past the print.
+  expect [8, 9, 10, 11, 13].map(square => reader.digits(1, square)) == [1, 1, 2, 2, 0]
+  type_keys(tab, "<<<<< bcde")
+  wait(500ms)
+  expect [8, 9, 10, 11, 13].map(square => reader.digits(1, square)) == [1, 1, 1, 1, 0]
+}

@@ -2,15 +2,16 @@
 // none of the code that draws them, so it doesn't share that code's mistakes.
 import test_tabs { BrowserTab, TestColor, css }
 
-// The ways that a letter is drawn. `drop` is how far it sits below the middle of its square. A pixel
-// is part of it if its channels differ from `color` by less than `slack` in all. It may differ from
-// its tracing at `strays` of the 143 points, which is more on a paw, where it's small and tilted.
+// The ways that a letter is drawn. `drop` is how far it sits below the middle of its square. A
+// pixel is part of it if its channels differ from `color` by less than `slack` in all. It may
+// differ from its tracing at `strays` of the 143 points, which is more on a paw, where it's small
+// and tilted.
 pub table Hand | color: Int | slack: Int | size: F64 | drop: F64 | strays: Int {
-  inked        | 0x2e1d14   | 140        | 46.0      | 0.0 | 5
-  typed        | 0x1f4694   | 110        | 46.0      | 0.0 | 5
-  pencilled    | 0xb3a48c   | 45         | 46.0      | 0.0 | 5
-  stamped      | 0xfff6dc   | 400        | 33.0      | 5.5 | 24
-  gilded       | 0xffe596   | 90         | 44.0      | 0.0 | 5
+  inked        | 0x2e1d14   | 140        | 46.0      | 0.0       | 5
+  typed        | 0x1f4694   | 110        | 46.0      | 0.0       | 5
+  pencilled    | 0xb3a48c   | 45         | 46.0      | 0.0       | 5
+  stamped      | 0xfff6dc   | 400        | 33.0      | 5.5       | 24
+  gilded       | 0xffe596   | 90         | 44.0      | 0.0       | 5
 }
 
 // The tracings were taken from the canvas, and checked by eye. If you reshape a letter, a failing
@@ -83,6 +84,24 @@ fn Reader.tracing(self, hand: Hand, line: Int, square: Int) -> Text {
   }
 
   marks
+}
+
+// Numbers are set in one of the machine's fonts, so this goes by how far their ink spreads from the
+// middle of the square. That's enough to tell 9 from 10.
+pub fn Reader.digits(self, line: Int, square: Int) -> Int {
+  ground = @color(line, square, 0.0, -15.0)
+  for x in reverse 0..=9 {
+    for y in -5..=5 {
+      for side in [-1, 1] {
+        seen = @color(line, square, F64(side) * (F64(x) + 0.5), F64(y) + 0.5)
+        if seen.b < ground.b - 25 {
+          return if x >= 6 { 2 } else { 1 }
+        }
+      }
+    }
+  }
+
+  0
 }
 
 fn difference(seen: TestColor, color: Int) -> Int {

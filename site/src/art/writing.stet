@@ -1,6 +1,7 @@
 // The words on the page, and the square where the next letter goes.
 import browser
-import ../rules/grid { Word, line_of, squares }
+import ../rules/counting
+import ../rules/grid { Word, squares }
 import ../rules/manuscript { Manuscript }
 import ./layout { center_of, square_size }
 import ./paint { Pen }
@@ -23,17 +24,12 @@ pub fn draw_cursor(pen: Pen, page: Manuscript, time: F64) {
   pen.restore()
 }
 
-// Numbers the empty squares before the line's next print, to save the player from counting them.
 pub fn draw_count(pen: Pen, page: Manuscript) {
-  draft = page.draft()
-  next =
-    page.prints_that_are(:waiting).first_where(print => print.square >= draft.end()) else return
-  if line_of(next.square) != line_of(draft.start) { return }
   pen.font = "italic 17px Georgia, serif"
   pen.text_align = :center
   pen.fill_style = "rgb(120 80 45 / 0.6)"
-  for square in draft.end()..next.square {
-    center = center_of(square)
-    pen.fill_text("{square - draft.start + 1}", center.x, center.y + 6.0)
+  for count in counting.counts(page) {
+    center = center_of(count.square)
+    pen.fill_text("{count.length}", center.x, center.y + 6.0)
   }
 }

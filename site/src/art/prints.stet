@@ -22,6 +22,8 @@ pub fn draw_paw(pen: Pen, color: Str) {
 }
 
 pub fn draw_waiting(pen: Pen, color: Str, print: Print, age: F64) {
+  claim before script.draw_letter(letter: shown) { shown == print.capital() }
+
   tilt = F64(print.square * 7 % 5 - 2) * 0.07
   paint.enter(pen, center_of(print.square), scale: paint.spring(age / 0.25), angle: tilt)
   draw_paw(pen, color)
@@ -30,6 +32,8 @@ pub fn draw_waiting(pen: Pen, color: Str, print: Print, age: F64) {
 }
 
 pub fn draw_capital(pen: Pen, print: Print, age: F64) {
+  claim before script.draw_letter(letter: shown) { shown == print.capital() }
+
   color = panel_colors[print.square % panel_colors.size]
   paint.enter(pen, center_of(print.square), scale: paint.spring(age / 0.45))
   for turn in [0.0, 0.5] {

@@ -8,6 +8,14 @@ import ./paint { Pen }
 import ./script
 
 pub fn draw_word(pen: Pen, color: Str, word: Word) {
+  claim before script.draw_letter(letter: shown, center: at) {
+    any square: Int {
+      0 <= square - word.start < word.text.size
+        and shown == word.text[square - word.start]
+        and identical(at, center_of(square))
+    }
+  }
+
   for i, letter in word.text.bytes {
     script.draw_letter(pen, color, letter, center_of(word.start + i), square_size)
   }

@@ -30,7 +30,11 @@ pub fn start_of_next_line(square: Int) -> Int {
 // A letter that the cat has left in a square.
 pub data Print { square: Int, letter: Letter }
 
-pub fn Print.capital(self) -> u8 { @letter - 'a' + 'A' }
+pub fn Print.capital(self) -> u8 {
+  claim result == "ABCDEFGHIJKLMNOPQRSTUVWXYZ"[@letter - 'a']
+
+  @letter - 'a' + 'A'
+}
 
 pub fn Print.name(self) -> Text { "{Char(@capital())}" }
 

@@ -60,3 +60,42 @@ test "records that can't be read count as none" {
   tab.reload()
   expect text_of(tab, "#stars-lauds") == "☆☆☆"
 }
+
+test "each folio keeps its own best points and its own best stars" {
+  tab = open_game()
+  tab.store(:local, "cat-helps-write.records", `{"by_folio":{"terce":{"points":2,"stars":2}}}`)
+  tab.reload()
+  tab.click("Terce")
+  type_keys(tab, "the/a/a/a/a/a/a/")
+  expect text_of(tab, "#best") == "Your best at Terce is 4 points."
+  expect tab.is_visible("Gild 7 for one star, 14 for two, and leave no blots for three.")
+  tab.click("Lauds")
+  type_keys(tab, "a/a/a/a/a/a/a/")
+  expect text_of(tab, "#best") == "Your best at Lauds is 1 point."
+  expect text_of(tab, "nav .rating") == "☆☆☆|★★☆|☆☆☆|☆☆☆|☆☆☆"
+}
+
+test "a page that's given up sets no record" {
+  tab = open_game()
+  type_keys(tab, "question ")
+  tab.click("Lauds")
+  tab.click("Start afresh")
+  type_keys(tab, "a/a/a/a/a/a/a/")
+  expect text_of(tab, "#best") == "Your best at Lauds is 1 point."
+}
+
+test "two tabs that are open at once keep each other's records" {
+  set_time_limit(120s)
+  (first, second) = (open_game(), open_game())
+  second.click("Terce")
+  type_keys(first, "the/a/a/a/a/a/a")
+  type_keys(second, "quill/a/a/a/a/a/a")
+  type_keys(first, "/")
+  type_keys(second, "/")
+  first.reload()
+  for (title, points) in [("Lauds", 4), ("Terce", 6)] {
+    first.click(title)
+    type_keys(first, "a/a/a/a/a/a/a/")
+    expect text_of(first, "#best") == "Your best at {title} is {points} points."
+  }
+}

@@ -19,3 +19,16 @@ test "a phone fits the page and its keys, and can write by taps alone" {
   expect text_of(tab, "#lines li") == "zoo"
   expect text_of(tab, "#draft") == "Typing “a” at line 2, square 1"
 }
+
+test "each letter has a key that types it" {
+  set_time_limit(120s)
+  tab = open_blank_tab()
+  tab.add_touch_screen()
+  tab.resize(360, 700)
+  tab.visit("/")
+  for letters in ["abcdefghijklm", "nopqrstuvwxyz"] {
+    for letter in letters.chars { tab.tap(css(".letters button", text: "{letter}")) }
+    expect text_of(tab, "#draft") == "Typing “{letters}” at line 1, square 1"
+    tab.press("escape")
+  }
+}

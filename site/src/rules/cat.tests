@@ -22,8 +22,20 @@ test "a scribe who dawdles gets up to two more prints" {
   expect page.prints.size == 2
   wait(edit cat, edit page, 4)
   expect page.prints.size == 3
+  wait(edit cat, edit page, 11)
+  expect page.prints.size == 3
+  wait(edit cat, edit page, 4)
+  expect page.prints.size == 4
   wait(edit cat, edit page, 100)
   expect page.prints.size == 4
+}
+
+test "the cat hurries when it has made too few prints for the goal" {
+  var cat = Cat(:lauds, 1), page = page_after("a/a/")
+  wait(edit cat, edit page, 14)
+
+  // It paces itself as if 36 + 30 of the 126 squares were written, which is just over half.
+  expect page.prints.size == 5
 }
 
 test "the cat stands on the square that it stamps" {

@@ -1,0 +1,63 @@
+import ./helpers { plan_from, press }
+
+// There's a Q in the fifth square, an E in the ninth, and an S at the start of the next line.
+fn page_with_prints(keys: Str) -> Manuscript {
+  var page = Manuscript()
+  expect page.stamp(Print { square: 8, letter: 'e' }, plan_from(0, "the quite"))
+  expect page.stamp(Print { square: 4, letter: 'q' }, plan_from(0, "the quite"))
+  expect page.stamp(Print { square: 18, letter: 's' }, plan_from(18, "so"))
+  press(edit page, keys)
+  page
+}
+
+fn advice_after(keys: Str) -> Text { advice(page_with_prints(keys)) }
+
+test advice_after {
+  ""                     => "Type everyday words, and try to reach each paw print with its own letter."
+  "th"                   => "Keep going…"
+  "thx"                  => "No listed word starts with “thx”."
+  "the"                  => "Press Space to ink “the”."
+  "then"                 => "Careful: “then” would blot the Q."
+  "the "                 => "Type the next word, or press Enter to end the line."
+  "the queen"            => "Careful: “queen” would blot the E."
+  "the quite"            => "Press Space to ink “quite” and gild the Q and the E."
+  "the quite question"   => "Press Space to ink “question”."
+  "the quite old strong" => "Press Space to ink “strong” and gild the S."
+  "the quite old kitten" => "Careful: “kitten” would blot the S."
+  "a/a/a/a/a/a/a/"       => "The page is finished."
+}
+
+fn news_of(earlier: Str, keys: Str) -> Text? {
+  waiting = page_with_prints(earlier).prints_that_are(:waiting)
+  page = page_with_prints(earlier + keys)
+  for_passing(page, waiting.filter(print => print.square < page.quill))
+}
+
+test news_of {
+  "", "the "       => none
+  "the ", "quit "  => "Gilded the Q, but blotted the E."
+  "the/", "so "    => "Gilded the S. Just as you intended."
+  "the ", "quite " => "Gilded the Q and the E in one word, for 2 times their worth!"
+  "the ", "/"      => "Blotted the Q and the E. The cat regrets nothing."
+}
+
+test "a word that moves down is warned of the print that it leaves behind" {
+  var page = Manuscript()
+  expect page.stamp(Print { square: 17, letter: 'x' }, plan_from(0, "the cat is the fox"))
+  press(edit page, "the cat is the foxes")
+  expect advice(page) == "Careful: “foxes” would blot the X."
+}
+
+fn refusal_of(keys: Str) -> Text? {
+  var page = Manuscript()
+  press(edit page, keys) catch refusal { return for_refusal(page, refusal) }
+  none
+}
+
+test refusal_of {
+  "abcdefghijklmnopqr"  => none
+  "abcdefghijklmnopqrs" => "There is no room for another letter."
+  " "                   => "Type a word first. Only one space goes between words."
+  "teh/"                => "“teh” is not in the word list. Backspace takes it back."
+  "/"                   => "This is already a new line."
+}

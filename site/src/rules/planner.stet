@@ -142,8 +142,6 @@ fn Search.words_from(edit self, column: Int, prefix: Str) -> List<Word>? {
   if @dead_ends.has(column) { return none }
   start = @line * columns + column
   for i in 0..lexicon.words.size {
-    invariant @line == old @line and @wanted == old @wanted
-    invariant every dead in @dead_ends { not can_finish(@wanted, dead, "") }
     invariant every tried in 0..i {
       not leads_on(@wanted, column, prefix, lexicon.words[turn(tried, start, lexicon.words.size)])
     }

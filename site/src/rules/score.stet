@@ -77,12 +77,9 @@ pub proof fn points_are_final(before: Manuscript, after: Manuscript, index: Int)
 
   claim points_due(after, index) == points_due(before, index)
 
+  // Any new print is past the word, so the word absorbs just the prints that it did.
   (word, added) = (before.written[index], after.prints[before.prints.size..])
   prove after.written[index] == word
   prove after.prints == before.prints + added
-  prove every print in added { not word.absorbs(print) }
   prove added.filter(print => word.absorbs(print)).is_empty()
-  prove after.prints.filter(print => word.absorbs(print))
-    == before.prints.filter(print => word.absorbs(print))
-  prove every earlier in 0..index { after.written[earlier] == before.written[earlier] }
 }

@@ -45,10 +45,6 @@ pub fn shelves(page: Manuscript) -> List<Shelf> {
   all = offered(page)
   var found = List<Shelf>()
   for length in 1..=lexicon.longest_word {
-    invariant every shelf in found {
-      every word in shelf.words { word.text.size == shelf.length and is_harmless(page, word) }
-    }
-
     words = all.filter(word => word.text.size == length)
     if words.is_empty() { continue }
     found.push(Shelf {

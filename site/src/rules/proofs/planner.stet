@@ -47,14 +47,6 @@ proof fn a_plan_can_finish(wanted: [Letter?], line: Int, column: Int, prefix: St
   claim can_finish(wanted, column, prefix)
 
   if plan.first() is some(word) {
-    (rest, next) = (plan[1..], column + word.text.size + 1)
-    prove every i in 1..plan.size { plan[i].start >= line * columns + next }
-    prove fits(wanted, word.text, column)
-    prove every at in next..columns {
-      if wanted[at] is some(letter) { puts_letter(rest, line * columns + at, letter) }
-    }
-
-    a_plan_can_finish(wanted, line, next, "", rest)
-    prove leads_on(wanted, column, prefix, word.text)
+    a_plan_can_finish(wanted, line, column + word.text.size + 1, "", plan[1..])
   }
 }

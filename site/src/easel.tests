@@ -1,5 +1,5 @@
 import test_tabs { BrowserTab, becomes_true, css, wait }
-import ./player { open_with_prints, text_of, type_keys }
+import ./player { open_game, open_with_prints, text_of, type_keys, waiting_prints }
 
 with test_tabs
 
@@ -100,4 +100,30 @@ test "a letter is drawn in its own square: blue while it's typed, and dark once 
   type_keys(tab, "<< ")
   wait(1s)
   expect color_at(tab, 201, 143) == paint.ink
+}
+
+// The color this far from the middle of a square, which is numbered as in the rules.
+fn color_near(tab: BrowserTab, square: Int, x: Int, y: Int) -> Text {
+  color_at(tab, 109 + 46 * (square % 18) + x, 141 + 60 * (square / 18) + y)
+}
+
+test "far down the page, the cat stands on its print, and a blot is left in that square" {
+  set_time_limit(120s)
+  tab = open_game()
+  type_keys(tab, "a/a/a/a/")
+  expect becomes_true(5s, () => tab.count(css("#prints-waiting li")) == 1)
+  square = waiting_prints(tab)[0].square
+  expect [-60, -50, -40, -30].any(y => color_near(tab, square, 0, y) == "#e58e35")
+  type_keys(tab, "a/a/a/")
+  wait(3s)
+  expect color_near(tab, square, 0, 0) == "#4a3629"
+}
+
+test "the square where the next letter goes is underlined" {
+  set_time_limit(120s)
+  tab = open_with_prints()
+  expect color_near(tab, 0, 0, 23) == paint.wet_ink
+  type_keys(tab, "a/a/the ca")
+  wait(250ms)
+  expect [0, 41, 42, 43].filter(square => color_near(tab, square, 0, 23) == paint.wet_ink) == [42]
 }

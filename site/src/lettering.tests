@@ -1,9 +1,16 @@
 // What a player would read on the canvas.
-import test_tabs { css, wait }
-import ./player { open_game, open_with_prints, type_keys, waiting_prints }
-import ./reader { Reader }
+import test_tabs { BrowserTab, css, wait }
+import ./player { open_game, open_with_prints, play_good_word, type_keys, waiting_prints }
+import ./reader { Hand, Reader }
+import ./rules/grid { Print }
+import ./rules/helpers { page_after }
 
 with test_tabs
+
+fn expect_shown(tab: BrowserTab, hand: Hand, print: Print) {
+  shown = Reader(tab).letter(hand, print.square / 18 + 1, print.square % 18 + 1)
+  expect shown == "{Char(print.letter)}".upper_ascii()
+}
 
 test "each of the small letters is inked in its own square, on its own line" {
   set_time_limit(180s)
@@ -38,6 +45,19 @@ test "a paw print shows its letter, and so does the capital that it becomes" {
   expect reader.letter(:gilded, 1, 6) == "A" and reader.letter(:gilded, 1, 12) == "L"
 }
 
+test "capitals below the first line are drawn in their own squares too" {
+  set_time_limit(180s)
+  tab = open_game()
+  type_keys(tab, "a/a/a/a/a/a/")
+  var mirror = page_after("a/a/a/a/a/a/")
+  wait(6s)
+  prints = waiting_prints(tab)
+  while not mirror.is_full() { play_good_word(tab, edit mirror) }
+  wait(3s)
+  expect prints.size >= 3
+  for print in prints { expect_shown(tab, :gilded, print) }
+}
+
 test "each of the 26 letters can be read on a paw print" {
   set_time_limit(300s)
   tab = open_game()
@@ -51,8 +71,7 @@ test "each of the 26 letters can be read on a paw print" {
     for print in waiting_prints(tab) {
       if seen.has(print.letter) { continue }
       seen.add(print.letter)
-      shown = Reader(tab).letter(:stamped, print.square / 18 + 1, print.square % 18 + 1)
-      expect shown == "{Char(print.letter)}".upper_ascii()
+      expect_shown(tab, :stamped, print)
     }
   }
 }

@@ -56,5 +56,13 @@ pub fn Mouse.whisper(self, page: Manuscript) -> List<Word> {
   claim result.is_empty() or planner.finishes_line(page, page.typed, result)
   claim result.is_empty() or @paid_line == line_of(page.quill)
 
+  // One that's paid for only goes when no prints are left, or what's typed can't save them.
+  claim if result.is_empty()
+      and @paid_line == line_of(page.quill)
+      and page.draft().start == page.quill {
+    planner.finishes_line(page, page.typed, [])
+      or every plan: List<Word> { not planner.finishes_line(page, page.typed, plan) }
+  }
+
   if @paid_line == line_of(page.quill) { planner.finish_line(page) else [] } else { [] }
 }

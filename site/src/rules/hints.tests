@@ -22,3 +22,13 @@ test "a line that can't be saved costs neither cheese nor typing" {
   expect mouse.ask(edit page) == :hopeless
   expect mouse.cheeses == 3 and page.typed == "a"
 }
+
+test "a hint follows what's typed, and comes back once a wrong letter is erased" {
+  var mouse = Mouse(), page = Manuscript()
+  expect page.stamp(Print { square: 4, letter: 'a' }, plan_from(0, "zebra"))
+  expect mouse.ask(edit page) == :whispered
+  press(edit page, "zep")
+  expect mouse.whisper(page).is_empty()
+  press(edit page, "<b")
+  expect mouse.whisper(page)[0].text.starts_with("zebra") and mouse.cheeses == 2
+}

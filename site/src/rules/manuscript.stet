@@ -34,8 +34,9 @@ pub type Manuscript {
   claim every i in 0..@prints.size {
     every earlier in 0..i { @prints[earlier].square != @prints[i].square }
   }
-  // This covers methods that are added later, too.
+  // These cover methods that are added later, too. So none can get around the checks in `stamp`.
   claim every method { carries_on(old self, self) }
+  claim every method except [stamp] { @prints == old @prints }
 
 // What any change to a page has to leave alone. Words and prints are only ever added, and only
 // where the quill hadn't yet been.

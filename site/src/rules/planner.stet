@@ -55,6 +55,7 @@ pub spec fn finishes_line(page: Manuscript, typed: Str, plan: [Word]) -> Bool {
 
 // Finds words that carry on from what's typed, and absorb each of `prints` that's on this line.
 pub fn find_plan(page: Manuscript, line: Int, prints: [Print]) -> List<Word>? {
+  // Two different letters in one square couldn't both be absorbed, but no page has those.
   spec agree = every one in prints {
     every other in prints { one.square != other.square or one == other }
   }
@@ -66,6 +67,7 @@ pub fn find_plan(page: Manuscript, line: Int, prints: [Print]) -> List<Word>? {
 
   claim if agree and result is some(plan) { absorbs_line(plan, line, prints) }
 
+  // It only gives up if there's no plan at all.
   claim if result is none and line_of(page.draft().start) <= line <= lines {
     opening = fair_play.opening(page, line)
     every plan: List<Word> {

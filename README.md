@@ -25,31 +25,69 @@ and whether the sound is on, but not a half-written page.
 
 ## The rules, and how they're kept
 
-These are **proved**, by the claims in site/src/rules/manuscript.stet. No other file can change a
-page.
+These are **proved**, by the claims in site/src/rules. Only manuscript.stet can change a page.
+
+Writing:
 
 - Only listed words are inked, and any listed word that's been typed can be.
 - Each letter takes one square, and two words have exactly one space or one line break between them.
-- No word is split across lines, not even the one being typed.
+- No word is split across lines, not even the one being typed, and a word only moves down if it
+  doesn't fit. A letter is refused exactly when the word would outgrow a whole line or the page.
+- Inking a word clears what's typed, and leaves the quill one space on, or at the start of the next
+  line if there's no more of this one. Enter inks the word too, and goes to the line after it.
+- Whatever the player or the cat does next, an inked word is final, a print stays in its square, and
+  a capital or a blot stays as it is.
+
+Prints:
+
 - A print never lands on writing, or on another print.
 - A print never lands on the word being typed, nor on a square that any listed ending of that word
   would need, nor on its space.
 - A print is only added along with a plan: listed words that carry on from what's written and typed
-  on its line, and absorb all of that line's other prints too. The plan is checked on every call,
-  and the proof is that the check lets no unfair print through.
+  on its line, and absorb all of that line's other prints too. So a line with a blot gets no more.
+  The square and the plan are **checked on every call**, and the proof is that the checks let no
+  unfair print through.
+- Once the cat has been told of the writing, it's only pouncing on a square where it may land.
 - A print is gilded exactly when an inked word has its letter in its square. Any other print that
-  the quill has passed is a blot.
+  the quill has passed is a blot. The lists of each kind are complete, and in reading order.
 
-A cat that never stepped would pass those proofs. So these are **only tested**:
+Scores and help:
 
-- The search finds a plan whenever there is one, as compared with a slow model.
+- The points, the counts of capitals and blots, and the stars are as Playing says. What a word has
+  earned never changes, and another capital never costs a star.
+- A suggested word is listed, finishes what's typed, and can be inked there without a new blot.
+- A hint is listed words that carry on from what's typed, and absorb every print that's waiting on
+  the line. The search finds such a plan whenever there is one, so the mouse only calls a line
+  hopeless when it is.
+- The mouse starts with three pieces of cheese. One pays for a whole line, and a refusal costs
+  neither cheese nor typing.
+- The empty squares up to a line's next print are numbered by the length of a word that ends there.
+
+The proofs stop in these places:
+
+- They're about calls that return, so they don't rule out a panic or a hang.
+- They take words.txt as it is. That it has only small letters, eight at most, is tested.
+- They don't cover the vars in game.stet. That a key makes the right move, that the cat is told of
+  each one, and that only opening a folio replaces the page, are only tested.
+- Of the drawing, they only say that a print is never lettered with another's capital, and that a
+  word's letters are only sent to their own squares. Drawing nothing would pass, and those three
+  claims in site/src/art assume that Stet's experimental model of a page is right.
+
+A cat that never stepped, or an empty list of words, would pass too. So these are **only tested**:
+
 - A scribe who plans each line never has to blot, and at a key a second meets enough prints for
   three stars. Someone who types much faster can outrun the cat.
-- The score, the hints, the suggested words, the saved results, the keys and the phone's layout.
-- The canvas, by reading back pixels of a letter, the prints, a flower, the cheese and the cat.
+- The cat's pace and patience, and that it stands on the square that it stamps.
+- The suggestions count every word that they should, as compared with a slow model.
+- The remarks, the saved results, the keys, the phone's layout and the text that the page shows.
+- The canvas, by reading back its pixels. All 26 small letters, all 26 on a paw, a few gilded
+  capitals and a hint are matched with the tracings in site/src/alphabet.txt. The numbers in empty
+  squares are only told apart by how many digits they have. A blot, the cursor, a flower, the cheese
+  and the cat are each found by a pixel or a few.
 
-The shapes of the letters, the pencilled hint and the numbers in empty squares were only checked by
-eye. The sounds are played in tests, but nobody has listened to them.
+Those tracings, the heading and the ornaments were only checked by eye. Of the saved picture, only
+its name and that it's a PNG are tested. The sounds are played in tests, but nobody has listened to
+them, and no test hears whether turning them off silences them.
 
 ## Where the brief was silent
 
@@ -58,8 +96,9 @@ eye. The sounds are played in tests, but nobody has listened to them.
 - A word that fills its line needs no space. Spaces can't be doubled, and no line can be left empty.
 - An inked word is final.
 - A line that has a blot, or a print that can't be saved, gets no more prints.
-- The cat allows itself an extra print after 15 seconds without a word, and another after 30. It
-  also hurries when it has made too few for the folio's goal.
+- The cat allows itself an extra print after 15 seconds without a word, and another after 30, but
+  not before the page's first word. A line break alone doesn't count as a word. It also hurries when
+  it has made too few for the folio's goal.
 - The list has about 7,000 words of up to eight letters, so some real words are refused. To add
   one, put it in its alphabetical place in site/src/rules/words.txt.
 

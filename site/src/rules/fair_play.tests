@@ -51,6 +51,18 @@ test "a plan has to keep the letters that are typed" {
   expect page.stamp(print, plan_from(0, "zip the old cat"))
 }
 
+test "a plan for the next line has to keep a word that can only end there" {
+  // "umbrella" will move down, and no word starts with X.
+  var page = page_after("the cat is a umbr")
+  expect not page.stamp(Print { square: 27, letter: 'x' }, plan_from(18, "the big ox"))
+  expect page.stamp(Print { square: 27, letter: 'c' }, plan_from(18, "umbrella cat"))
+}
+
+test "but not a word that can end where it is, or that has no ending" {
+  var page = page_after(each("the cat is a kitt", "the cat is a qz"))
+  expect page.stamp(Print { square: 27, letter: 'x' }, plan_from(18, "the big ox"))
+}
+
 test "the cat keeps off every square that the word being typed could need" {
   expect first_safe_square(page_after("a ")) == 5
 

@@ -208,6 +208,16 @@ pub fn Manuscript.stamp(edit self, print: Print, plan: [Word]) -> Bool {
     }
   }
 
+  // Nobody has to give up the word being typed. If it has any listed ending, then one of them goes
+  // on an earlier line, or is the plan's first word.
+  spec has_ending = any text in lexicon.words { text.starts_with(old @typed) }
+  claim if result and @typed != "" and has_ending {
+    any text in lexicon.words {
+      ending = place(text, @quill)
+      text.starts_with(@typed) and (ending.start < line * columns or ending == plan[0])
+    }
+  }
+
   // With the words that are already written, it absorbs all of that line's prints.
   claim if result {
     every other in @prints {

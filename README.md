@@ -45,6 +45,7 @@ Prints:
   would need, nor on its space.
 - A print is only added along with a plan: listed words that carry on from what's written and typed
   on its line, and absorb all of that line's other prints too. So a line with a blot gets no more.
+  If the word being typed can only be finished by moving down to that line, the plan begins with it.
   The square and the plan are **checked on every call**, and the proof is that the checks let no
   unfair print through.
 - Once the cat has been told of the writing, it's only pouncing on a square where it may land.

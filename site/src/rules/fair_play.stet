@@ -25,7 +25,16 @@ pub fn is_clear(page: Manuscript, square: Int) -> Bool {
 // Where the next word on this line would start, and the letters that it already has.
 pub fn opening(page: Manuscript, line: Int) -> Word {
   draft = page.draft()
-  if line == line_of(draft.start) { draft } else { Word { start: line * columns, text: "" } }
+  if line == line_of(draft.start) { return draft }
+  moves_here = line == line_of(draft.start) + 1 and must_move_down(page)
+  Word { start: line * columns, text: if moves_here { page.typed } else { "" } }
+}
+
+// Whether the word being typed can be finished, but not on the line where it stands.
+fn must_move_down(page: Manuscript) -> Bool {
+  start = page.draft().start
+  endings = lexicon.starting_with(page.typed)
+  not endings.is_empty() and endings.all(text => place(text, page.quill).start > start)
 }
 
 // Whether writing `plan` would absorb a new print, along with all the others on its line.

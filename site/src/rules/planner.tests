@@ -54,6 +54,13 @@ test "a plan finishes the word being typed" {
   expect find_plan(page_after("zep"), 0, prints) is none
 }
 
+test "a plan for the next line begins with a word that has to move down" {
+  page = page_after("the cat is a umbr")
+  expect find_plan(page, 1, [Print { square: 27, letter: 'c' }])?.first()?.text == "umbrella"
+  expect find_plan(page, 1, [Print { square: 27, letter: 'x' }]) is none
+  expect find_plan(page, 2, [Print { square: 45, letter: 'x' }]) is not none
+}
+
 test "there's no plan for a line that the word being typed has left" {
   expect finish_line(page_after("the cat is a queens")) is none
 }

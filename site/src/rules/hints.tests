@@ -32,3 +32,16 @@ test "a hint follows what's typed, and comes back once a wrong letter is erased"
   press(edit page, "<b")
   expect mouse.whisper(page)[0].text.starts_with("zebra") and mouse.cheeses == 2
 }
+
+test "a word that has moved down isn't told about the line that it left" {
+  var mouse = Mouse(), page = Manuscript()
+  expect page.stamp(Print { square: 24, letter: 'q' }, plan_from(18, "a big queen"))
+  if each(false, true) {
+    expect page.stamp(Print { square: 17, letter: 'x' }, plan_from(0, "the cat is the fox"))
+  }
+
+  // "badge quilt" would gild the Q, but nothing can reach the X.
+  press(edit page, "the cat is brown badg")
+  expect mouse.ask(edit page) is not :no_prints | :hopeless
+  expect mouse.cheeses == 3 and page.typed == "badg"
+}

@@ -37,6 +37,15 @@ pub fn Mouse.ask(edit self, edit page: Manuscript) -> Answer {
     every plan: List<Word> { not planner.finishes_line(page, "", plan) }
   }
 
+  // To the player, "this line" is the one that shows the word being typed.
+  spec shown_line = line_of((old page).draft().start)
+  claim if result == :hopeless { shown_line == line_of(page.quill) }
+  claim if result == :no_prints {
+    every print in page.prints {
+      line_of(print.square) != shown_line or page.fate(print) != :waiting
+    }
+  }
+
   var erased = copy page
   erased.erase_word()
   plan = planner.finish_line(erased) else return :hopeless

@@ -59,7 +59,7 @@ Scores and help:
 - A suggested word is listed, finishes what's typed, and can be inked there without a new blot.
 - A hint is listed words that carry on from what's typed, and absorb every print that's waiting on
   the line. The search finds such a plan whenever there is one, so the mouse only calls a line
-  hopeless when it is.
+  hopeless, or free of prints, when that's true of the line that shows the word being typed.
 - The mouse starts with three pieces of cheese. One pays for a whole line, and a refusal costs
   neither cheese nor typing.
 - The empty squares up to a line's next print are numbered by the length of a word that ends there.
@@ -96,6 +96,8 @@ them, and no test hears whether turning them off silences them.
   last line, the extra letter is refused.
 - A word that fills its line needs no space. Spaces can't be doubled, and no line can be left empty.
 - An inked word is final.
+- A hint takes back the word being typed. If that word has moved down, the hint is for the line that
+  it left, and if there's nothing to save there, the mouse waits until it's inked or taken back.
 - A line that has a blot, or a print that can't be saved, gets no more prints.
 - The cat allows itself an extra print after 15 seconds without a word, and another after 30, but
   not before the page's first word. A line break alone doesn't count as a word. It also hurries when

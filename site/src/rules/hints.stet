@@ -7,6 +7,7 @@ pub table Answer | remark: Str {
   whispered      | "The mouse pencils in a way through. Type over it."
   no_prints      | "The mouse sees no prints ahead on this line."
   hopeless       | "The mouse can’t save every print on this line. Gild what you can."
+  moved_down     | "This word has moved down a line. Ask the mouse once it’s inked or taken back."
   no_cheese      | "The cheese is gone, and the mouse doesn’t work for free."
 }
 
@@ -39,6 +40,7 @@ pub fn Mouse.ask(edit self, edit page: Manuscript) -> Answer {
 
   // To the player, "this line" is the one that shows the word being typed.
   spec shown_line = line_of((old page).draft().start)
+  claim if result == :moved_down { shown_line > line_of(page.quill) }
   claim if result == :hopeless { shown_line == line_of(page.quill) }
   claim if result == :no_prints {
     every print in page.prints {
@@ -46,10 +48,21 @@ pub fn Mouse.ask(edit self, edit page: Manuscript) -> Answer {
     }
   }
 
+  // Moving down is no excuse while the line that the word has left can still be saved.
+  claim if result == :moved_down {
+    planner.finishes_line(page, "", [])
+      or every plan: List<Word> { not planner.finishes_line(page, "", plan) }
+  }
+
+  has_moved_down = page.draft().start != page.quill
   var erased = copy page
   erased.erase_word()
-  plan = planner.finish_line(erased) else return :hopeless
-  if plan.is_empty() { return :no_prints }
+  plan = planner.finish_line(erased)
+    else return if has_moved_down { :moved_down } else { :hopeless }
+  if plan.is_empty() {
+    return if has_moved_down { :moved_down } else { :no_prints }
+  }
+
   if @paid_line != line_of(page.quill) {
     if @cheeses == 0 { return :no_cheese }
     @cheeses -= 1

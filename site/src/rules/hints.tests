@@ -42,6 +42,14 @@ test "a word that has moved down isn't told about the line that it left" {
 
   // "badge quilt" would gild the Q, but nothing can reach the X.
   press(edit page, "the cat is brown badg")
-  expect mouse.ask(edit page) is not :no_prints | :hopeless
+  expect mouse.ask(edit page) == :moved_down
   expect mouse.cheeses == 3 and page.typed == "badg"
+}
+
+test "a word that has moved down is taken back, if that saves a print that it left behind" {
+  var mouse = Mouse(), page = Manuscript()
+  expect page.stamp(Print { square: 17, letter: 'x' }, plan_from(0, "the cat is the fox"))
+  press(edit page, "the cat is the foxes")
+  expect mouse.ask(edit page) == :whispered
+  expect page.typed == "" and mouse.whisper(page)[0].start == 15
 }

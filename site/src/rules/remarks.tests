@@ -1,4 +1,4 @@
-import ./helpers { plan_from, press }
+import ./helpers { page_after, plan_from, press }
 
 // There's a Q in the fifth square, an E in the ninth, and an S at the start of the next line.
 fn page_with_prints(keys: Str) -> Manuscript {
@@ -46,6 +46,11 @@ test "a word that moves down is warned of the print that it leaves behind" {
   expect page.stamp(Print { square: 17, letter: 'x' }, plan_from(0, "the cat is the fox"))
   press(edit page, "the cat is the foxes")
   expect advice(page) == "Careful: “foxes” would blot the X."
+}
+
+test "a word that can't be finished on the last line isn't encouraged" {
+  page = page_after("a/a/a/a/a/a/the cat is the zeb")
+  expect advice(page) == "No listed word that starts with “zeb” fits on the page."
 }
 
 fn refusal_of(keys: Str) -> Text? {

@@ -53,6 +53,24 @@ test "a word that can't be finished on the last line isn't encouraged" {
   expect advice(page) == "No listed word that starts with “zeb” fits on the page."
 }
 
+fn can_be_inked(page: Manuscript, text: Str) -> Bool {
+  rest = text.strip_prefix(page.typed) else return false
+  var inked = copy page
+  press(edit inked, "{rest} ") catch _ { return false }
+  true
+}
+
+test "the advice is to go on, or to ink the word, exactly when the page would allow that" {
+  lines_before = each("", "a/a/a/a/a/", "a/a/a/a/a/a/")
+  words_before = each("", "the cat is ", "the cat is a ", "the cat is no ", "the cat is the ")
+  typed = each("z", "ze", "zeb", "zoo", "qu", "qz", "umb", "kit")
+  page = page_after(lines_before + words_before + typed)
+  is_whole = can_be_inked(page, typed)
+  has_ending = lexicon.words.any(text => can_be_inked(page, text))
+  expect advice(page).starts_with("Press Space") == is_whole
+  expect (advice(page) == "Keep going…") == (has_ending and not is_whole)
+}
+
 fn refusal_of(keys: Str) -> Text? {
   var page = Manuscript()
   press(edit page, keys) catch refusal { return for_refusal(page, refusal) }

@@ -1,5 +1,5 @@
 // The sentences that appear under the page.
-import ./grid { Print }
+import ./grid { Print, place, squares }
 import ./lexicon
 import ./manuscript { Manuscript, Refusal }
 
@@ -36,8 +36,10 @@ pub fn advice(page: Manuscript) -> Text {
     }
   }
 
-  if lexicon.starting_with(page.typed).is_empty() {
-    return "No listed word starts with “{page.typed}”."
+  endings = lexicon.starting_with(page.typed)
+  if endings.is_empty() { return "No listed word starts with “{page.typed}”." }
+  if endings.all(text => place(text, page.quill).end() > squares) {
+    return "No listed word that starts with “{page.typed}” fits on the page."
   }
 
   if not lexicon.is_listed(page.typed) { return "Keep going…" }

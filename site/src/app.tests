@@ -1,7 +1,14 @@
-import test_tabs
-import ./player { open_game, text_of, type_keys }
+import test_tabs { BrowserTab }
+import ./player { open_game, open_with_prints, text_of, type_keys }
 
 with test_tabs
+
+// Keeps a key down for long enough that it repeats.
+fn hold(tab: BrowserTab, key: Str) {
+  tab.key_down(key)
+  for _ in 0..2 { tab.key_repeat(key) }
+  tab.key_up(key)
+}
 
 test "words are typed in reading order, and one that's too long moves down" {
   tab = open_game()
@@ -50,6 +57,14 @@ test "Enter on a focused button presses it, and doesn't end the line" {
   tab.press_in("Sound", "enter")
   expect tab.attribute("Sound", "aria-pressed") == "false"
   expect text_of(tab, "#draft") == "Typing “” at line 1, square 6"
+}
+
+test "holding Enter on a suggested word doesn't go on to end the line" {
+  tab = open_with_prints()
+  tab.focus("a")
+  hold(tab, "enter")
+  expect text_of(tab, "#draft") == "Typing “” at line 1, square 3"
+  expect text_of(tab, "#prints-blotted li") == ""
 }
 
 test "random clicks and keys never break the page" {

@@ -67,6 +67,37 @@ test "holding Enter on a suggested word doesn't go on to end the line" {
   expect text_of(tab, "#prints-blotted li") == ""
 }
 
+test "holding a key on any button writes just what pressing it does" {
+  set_time_limit(180s)
+  key = each("enter", "space")
+  (opener, button) = each(
+    ("", "a"),
+    ("", "Sound"),
+    ("", "Erase"),
+    ("", "Ink the word"),
+    ("", "Ask the mouse (3 left)"),
+    ("Matins", "Keep writing"),
+    ("How to play", "Back to the page"),
+  )
+  writings = [false, true].map(is_held => {
+    tab = open_game()
+    type_keys(tab, "the a")
+    if opener != "" { tab.click(opener) }
+    tab.focus(button)
+    if is_held { hold(tab, key) } else { tab.press(key) }
+    text_of(tab, "#lines li, #draft")
+  })
+
+  expect writings[0] == writings[1]
+}
+
+test "Backspace repeats while it's held" {
+  tab = open_game()
+  type_keys(tab, "quill")
+  hold(tab, "backspace")
+  expect text_of(tab, "#draft") == "Typing “qu” at line 1, square 1"
+}
+
 test "random clicks and keys never break the page" {
   set_time_limit(120s)
   open_game().run_random_steps(60)

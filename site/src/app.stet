@@ -64,6 +64,9 @@ fn press(event: KeyEvent) {
   // A button that has the focus keeps Space and Enter, until the player types something else.
   if move is :space | :line_break and not event.target_is_self { return }
   event.prevent_default()
+
+  // If one of them is held, it may be the key that pressed a button and sent the focus here.
+  if move is :space | :line_break and event.repeat { return }
   game.play(move)
 }
 

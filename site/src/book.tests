@@ -39,6 +39,13 @@ test "a half-written page is only given up after a question" {
   expect text_of(tab, "#lines li") == "" and text_of(tab, ".ledger dd") == "0|0 of 28|0"
 }
 
+test "a reload asks before it throws a half-written page away" {
+  tab = open_game()
+  type_keys(tab, "the cat ")
+  tab.reload()
+  expect tab.browser_messages() == ["Leave site?"]
+}
+
 test "the last folio leads nowhere, and can be saved as a picture" {
   tab = open_game()
   tab.click("Matins")

@@ -46,6 +46,27 @@ test "a reload asks before it throws a half-written page away" {
   expect tab.browser_messages() == ["Leave site?"]
 }
 
+test "each way of leaving a page asks first, exactly when it's half written" {
+  set_time_limit(180s)
+  (keys, should_ask) = each(("the", false), ("the ", true), ("a/a/a/a/a/a/a/", false))
+  tab = open_game()
+  type_keys(tab, keys)
+  way = each("folio", "reload", "address")
+  match way {
+    "folio" => tab.click("Terce")
+    "reload" => tab.reload()
+    else => tab.visit("/index.html")
+  }
+
+  has_asked = if way == "folio" {
+    tab.is_visible("Keep writing")
+  } else {
+    tab.browser_messages() == ["Leave site?"]
+  }
+
+  expect has_asked == should_ask
+}
+
 test "the last folio leads nowhere, and can be saved as a picture" {
   tab = open_game()
   tab.click("Matins")

@@ -21,7 +21,7 @@ There are five folios, from a sleepy Lauds to a frantic Matins. Gild half of a f
 star, all of it for two, and leave no blots for three. A capital is worth 10 points, or 30 for J, Q,
 X and Z, multiplied by the number of capitals in its word. A word that's new to the page also earns
 a point a letter. A finished page can be saved as a picture. The browser keeps your best results
-and whether the sound is on, but not a half-written page.
+and whether the sound is on. It doesn't keep a half-written page, so it asks before you leave one.
 
 ## The rules, and how they're kept
 

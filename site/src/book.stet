@@ -1,11 +1,21 @@
 // Choosing a folio, and what's shown when one is finished.
 import icons { Icon }
+import router
 import widgets/dialog
 import ./easel
 import ./game
 import ./records
 import ./rules/folios { Folio }
 import ./rules/score { Stars }
+
+// The browser doesn't keep such a page, so each way of leaving one asks first.
+live is_half_written = not game.page.written.is_empty() and not game.page.is_full()
+
+task ask_before_leaving {
+  run while @is_half_written
+
+  await router.ask_before_leaving("Leave? What you have written on this page will be lost.")
+}
 
 pub view Contents() {
   <nav aria-label="Folios">
@@ -26,8 +36,7 @@ pub view Contents() {
 }
 
 fn turn_to(folio: Folio) {
-  is_half_written = not game.page.written.is_empty() and not game.page.is_full()
-  if not is_half_written or await confirm_leaving() { game.open(folio) }
+  if not @is_half_written or await confirm_leaving() { game.open(folio) }
   await next_draw()
   game.focus_desk()
 }

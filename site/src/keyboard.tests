@@ -32,3 +32,12 @@ test "each letter has a key that types it" {
     tab.press("escape")
   }
 }
+
+test "a phone on its side shows the first line while a letter is tapped" {
+  tab = open_blank_tab()
+  tab.add_touch_screen()
+  tab.resize(800, 360)
+  tab.visit("/")
+  tab.tap("Letter z")
+  expect tab.bounding_box(css("canvas")).y >= 0.0
+}

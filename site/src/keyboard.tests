@@ -1,5 +1,5 @@
 import test_tabs { css, open_blank_tab }
-import ./player { text_of }
+import ./player { screens, text_of }
 
 with test_tabs
 
@@ -40,4 +40,21 @@ test "a phone on its side shows the first line while a letter is tapped" {
   tab.visit("/")
   tab.tap("Letter z")
   expect tab.bounding_box(css("canvas")).y >= 0.0
+}
+
+test "every touch screen can show the whole page and all of its keys at once" {
+  set_time_limit(120s)
+  tab = open_blank_tab()
+  tab.add_touch_screen()
+  tab.visit("/")
+  tab.set_frame_rate(4)
+  for (width, height) in screens {
+    tab.resize(width, height)
+    (page, keys) = (tab.bounding_box(css("canvas")), tab.bounding_box(css(".keyboard")))
+    expect not tab.overflows_horizontally(css("html")) and not page.overlaps(keys)
+    expect max(page.y + page.height, keys.y + keys.height) - min(page.y, keys.y) <= F64(height)
+
+    // Shrinking them out of use doesn't count.
+    expect page.width >= 280.0 and tab.bounding_box("Letter q").width >= 24.0
+  }
 }

@@ -108,3 +108,28 @@ dialog {
     line-height: 1.25;
   }
 }
+
+/* Where there are keys on the screen, the page leaves room for them and for the remark. */
+@media (width <= 56rem) or (pointer: coarse) {
+  canvas {
+    max-width: max(17.5rem, (100svh - 20rem) * 10 / 7);
+    margin-inline: auto;
+  }
+}
+
+/* On a phone that's on its side, that room is beside the page. */
+@media ((width <= 56rem) or (pointer: coarse)) and (width >= 35rem) and (height <= 36rem) {
+  #desk { grid-template-columns: minmax(0, 1fr) }
+
+  .sheet {
+    display: grid;
+    grid-template-columns: minmax(0, 3fr) minmax(17.5rem, 2fr);
+    grid-template-rows: minmax(4.5rem, 1fr) auto;
+    align-items: center;
+  }
+
+  canvas {
+    grid-row: span 2;
+    max-width: calc(100svh * 10 / 7);
+  }
+}

@@ -21,6 +21,10 @@ nav button[aria-current="true"] {
   color: var(--cream);
 }
 
+@media (width <= 56rem) {
+  nav button { padding-inline: 0 }
+}
+
 .rating {
   color: var(--gold);
   font-size: 0.75rem;

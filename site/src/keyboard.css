@@ -1,6 +1,7 @@
 .keyboard {
   display: grid;
   gap: 5px;
+  width: 100%;
   max-width: 40rem;
   margin: 0.4rem auto 0;
   touch-action: manipulation;
@@ -35,10 +36,13 @@ kbd {
   .letters { display: none }
 }
 
-@media (width <= 56rem) {
+@media (width <= 56rem) or (pointer: coarse) {
   kbd { display: none }
 
-  .commands button { flex: 1 }
+  .commands button {
+    flex: 1;
+    padding-inline: 0.3rem;
+  }
 
   .commands button:nth-child(2) { flex: 1.6 }
 }

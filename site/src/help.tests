@@ -1,4 +1,4 @@
-import test_tabs
+import test_tabs { css }
 import ./player { open_game, text_of, type_keys }
 
 with test_tabs
@@ -13,6 +13,13 @@ test "reading the instructions leaves a half-typed word as it was" {
   expect not tab.is_visible("Back to the page")
   type_keys(tab, " ")
   expect text_of(tab, "#lines li") == "cat"
+}
+
+test "on a small phone, the instructions open at their beginning" {
+  tab = open_game()
+  tab.resize(360, 600)
+  tab.click("How to play")
+  expect tab.bounding_box(css("dialog h2")).y >= tab.bounding_box(css("dialog")).y
 }
 
 test "the welcome goes once a word is inked" {

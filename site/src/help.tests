@@ -1,5 +1,5 @@
 import test_tabs { css }
-import ./player { open_game, text_of, type_keys }
+import ./player { open_game, screens, text_of, type_keys }
 
 with test_tabs
 
@@ -20,6 +20,21 @@ test "on a small phone, the instructions open at their beginning" {
   tab.resize(360, 600)
   tab.click("How to play")
   expect tab.bounding_box(css("dialog h2")).y >= tab.bounding_box(css("dialog")).y
+}
+
+test "on every screen, each dialog opens with its title in view" {
+  set_time_limit(180s)
+  (opener, title) = each(("How to play", "How to play"), ("Matins", "Start a fresh page?"))
+  tab = open_game()
+  type_keys(tab, "so ")
+  for (width, height) in screens {
+    tab.resize(width, height)
+    tab.click(opener)
+    (heading, frame) =
+      (tab.bounding_box(css("dialog *", text: title)), tab.bounding_box(css("dialog")))
+    expect 0.0 <= frame.y <= heading.y and heading.y + heading.height <= F64(height)
+    tab.press("escape")
+  }
 }
 
 test "the welcome goes once a word is inked" {

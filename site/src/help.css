@@ -1,3 +1,5 @@
+h2 { outline: none }
+
 ul {
   display: grid;
   gap: 0.5rem;

@@ -32,7 +32,8 @@ pub view HelpButton() {
 }
 
 view Instructions() {
-  <h2>"How to play"</h2>
+  // Otherwise the focus would go to the button at the end, and scroll a small window down to it.
+  <h2 tabindex="-1" autofocus>"How to play"</h2>
   <p>"Your cat has stepped in the ink. Keep writing, and make every paw print look intended."</p>
   <ul>
     <li>

@@ -12,6 +12,8 @@ test "the words are in order, and none is listed twice" {
 expect words.size > 5000
 expect is_listed("a") and is_listed("quill") and is_listed("zoos")
 expect not is_listed("") and not is_listed("quil")
+expect starting_with("excel") == ["excel", "excelled", "excels"]
+expect ["heard", "mistake", "potato", "sick", "tomato"].all(is_listed)
 expect starting_with("quil") == ["quill", "quills", "quilt", "quilts"]
 
 test "the commonest words of English are listed" {

@@ -29,3 +29,37 @@ test "the commonest words of English are listed" {
     """
   expect common.words().list().filter(word => not is_listed(word)) == []
 }
+
+// There's no dictionary to compare the list with, so these two look at how its words are formed.
+test "a word's last consonant is doubled before an ending, unless the stress comes earlier" {
+  stressed_earlier = """
+    alter answer beckon bother cancel cover differ edit enter even exit fasten favor gallop gather
+    happen honor hover limit listen matter murmur mutter offer open order ponder shiver suffer
+    travel visit wander wonder
+    """
+  listed = Set.of(words)
+  undoubled = words.filter(
+    word => ends_in_short_syllable(word)
+      and not listed.has("{word}e")
+      and (listed.has("{word}ed") or listed.has("{word}ing"))
+  )
+  expect undoubled.join(" ") == stressed_earlier.replace("\n", " ")
+}
+
+fn ends_in_short_syllable(word: Str) -> Bool {
+  [.., onset, vowel, last] = word.bytes else return false
+  not "aeiou".bytes.has(onset) and "aeiou".bytes.has(vowel) and "bdglmnprt".bytes.has(last)
+}
+
+test "a plural is listed along with its singular" {
+  not_plurals = "alas always canvas chaos crisis gas iris jeans oops pants perhaps physics tennis this upstairs was"
+  listed = Set.of(words)
+  endings = [("s", ""), ("es", ""), ("ies", "y"), ("ves", "f"), ("ves", "fe"), ("zzes", "z")]
+  alone = words
+    .filter(word => word.ends_with("s") and not word.ends_with("ss") and not word.ends_with("us"))
+    .filter(word => not endings.any(((plural, singular)) => {
+      word.strip_suffix(plural) is some(stem) and listed.has("{stem}{singular}")
+    }))
+
+  expect alone.join(" ") == not_plurals
+}

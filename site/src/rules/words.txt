@@ -141,7 +141,7 @@ entering enters entire entirely entries entry envy episode episodes equal equall
 equipped equips equity era eras erase erased erases erasing ere err error errors escape escaped
 escapes escaping essay essays estate estates eternal eve even evening evenings event events ever
 every everyone eves evidence evident evil exact exactly exam examine examined examines example
-examples exams exceed exceeded exceeds excel exceled exceling excels except exchange excite excited
+examples exams exceed exceeded exceeds excel excelled excels except exchange excite excited
 excites exciting excuse excused excuses excusing exercise exile exiled exiles exiling exist existed
 existing exists exit exited exiting exits exotic expand expanded expands expect expected expects
 expert experts expire expired expires expiring explain explains explode exploded explodes explore
@@ -201,7 +201,8 @@ handling hands handsome handy hang hanging hangs happen happened happens happily
 harbors hard harder hardly hare hares harm harmed harming harmless harms harp harps harsh harvest
 harvests has haste hasty hat hatch hatched hatches hatching hate hated hates hath hating hats haunt
 haunted haunting haunts have having hawk hawks hay haze hazel hazels hazes hazy he head heads heal
-healed healing heals health healthy heap heaps hear hearing hears heart hearth hearths hearts heat
+healed healing heals health healthy heap heaps hear heard hearing hears heart hearth hearths hearts
+heat
 heated heating heats heaven heavens heavy hedge hedges heel heels height held hello helmet helmets
 help helped helpful helping helps hen hence hens her herb herbs herd herds here hero heroes heron
 herons hers herself hex hexed hexes hexing hey hi hid hidden hide hides hiding high higher highest
@@ -273,7 +274,8 @@ menus meow meowed meowing meows mercy mere merely merge merged merges merging me
 messages messes messy met metal metals method methods mew mice mid middle midnight might mighty mild
 mile miles milk milked milking milks milky mill million mills mind minded minding minds mine mineral
 minerals minor mint mints minute minutes miracle miracles mirror mirrors mirth mischief miss missed
-misses missing mission missions mist mists misty mitten mittens mix mixed mixes mixing mixture
+misses missing mission missions mist mistake mistakes mists misty mitten mittens mix mixed mixes
+mixing mixture
 mixtures moan moaned moaning moans moat moats mock mocked mocking mocks mode model models modern
 modes modest moist mole moles mom moment moments moms monday money monk monkey monkeys monks monster
 monsters month months mood moods moon moons moor moors mop mopped mopping mops moral more morning
@@ -328,7 +330,8 @@ pockets pod pods poem poems poet poetry poets point pointed pointing points pois
 poked pokes poking polar pole poles police policies policy polish polished polishes polite pond
 ponder pondered ponders ponds ponies pony pool pools poor pop pope popes popped poppies popping
 poppy pops popular porch porches pork port ports posh position positive possess possible post posted
-poster posters posting posts pot potatoes pots pouch pouches pounce pounced pounces pouncing pound
+poster posters posting posts pot potato potatoes pots pouch pouches pounce pounced pounces pouncing
+pound
 pounds pour poured pouring pours poverty powder powders power powerful powers practice praise
 praised praises praising pray prayed prayer prayers praying prays preach preached preaches precious
 precise predict predicts prefer prefers prepare prepared prepares present presents preserve press
@@ -399,7 +402,8 @@ shields shift shifted shifting shifts shine shines shining shiny ship ships shir
 shivered shivers shock shocked shocking shocks shod shoe shoes shone shook shoot shooting shoots
 shop shopped shopping shops shore shores short shorts shot should shoulder shout shouted shouting
 shouts shove shoved shoves shoving show showed shower showers showing shown shows shrank shrimp
-shrimps shrine shrines shrink shrinks shrug shrugged shrugs shut shuts shutting shy side sides sigh
+shrimps shrine shrines shrink shrinks shrug shrugged shrugs shut shuts shutting shy sick side sides
+sigh
 sighed sighing sighs sight sights sign signal signals signed signing signs silence silent silk silks
 silky silly silver similar simple simply sin since sing singer singers singing single sings sink
 sinking sinks sinned sinning sins sip sipped sipping sips sir sirs sister sisters sit site sites
@@ -464,7 +468,8 @@ threw thrice thrill thrilled thrills throat throats throne thrones through throw
 throws thumb thumbs thunder thursday thus thy tick ticked ticket tickets ticking tickle tickled
 tickles tickling ticks tide tides tidy tie tied ties tiger tigers tight tile tiles till time times
 timid tin tins tiny tip tipped tipping tips tired tissue tissues title titles to toad toads toast
-toasts today toe toes together toil toiled toilet toilets toiling toils told tomatoes tomb tombs
+toasts today toe toes together toil toiled toilet toilets toiling toils told tomato tomatoes tomb
+tombs
 tomorrow ton tone tones tongue tongues tonight tons too took tool tools tooth top topaz topic topics
 topped topping tops torch torches tore torn toss tossed tosses tossing total touch touched touches
 touching tough tourist tourists toward towards towel towels tower towers town towns toy toys trace

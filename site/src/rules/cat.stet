@@ -3,7 +3,7 @@
 import random { Rng }
 import ./fair_play
 import ./folios { Folio }
-import ./grid { Print, column_of, line_of, squares }
+import ./grid { Print, Word, column_of, line_of, squares }
 import ./manuscript { Manuscript, carries_on }
 import ./mischief { Step }
 
@@ -77,6 +77,11 @@ pub fn Cat.advance(edit self, edit page: Manuscript, seconds: F64) -> Print? {
   claim page.prints
     == if result is some(print) { old page.prints + [print] } else { old page.prints }
   claim if (old self).aims_fairly(old page) { @aims_fairly(page) }
+
+  // Manuscript's claims only bind its methods, so this keeps the cat from going around `stamp`.
+  claim if result is some(print) {
+    any plan: List<Word> { fair_play.is_fair(old page, print, plan) }
+  }
 
   @elapsed += seconds
   @seconds_ignored += seconds

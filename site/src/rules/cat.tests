@@ -1,5 +1,12 @@
+import ./counting
 import ./helpers { page_after, press, press_a_good_key }
+import ./hints { Mouse }
+import ./lexicon
+import ./moves { Move }
+import ./planner
+import ./remarks
 import ./score
+import ./suggestions
 
 fn wait(edit cat: Cat, edit page: Manuscript, seconds: Int) {
   for _ in 0..seconds * 20 { _ = cat.advance(edit page, 0.05) }
@@ -87,4 +94,43 @@ test "at one good key a second, the cat makes enough prints for three stars" {
   set_time_limit(120s)
   seed = each(0..100)
   for folio in Folio.all { expect play_steadily(folio, seed).stars(folio.goal) == 3 }
+}
+
+// Mostly carries on with some listed word, wherever that leads, and sometimes slips.
+fn careless_move(page: Manuscript, edit rng: Rng) -> Move {
+  slips: List<Move> = [:erase_letter, :erase_word, :line_break, :space, :ask_mouse, :letter('q')]
+  endings = lexicon.starting_with(page.typed)
+  if endings.is_empty() or rng.below(10) == 0 { return slips[rng.below(slips.size)] }
+  word = endings[rng.below(endings.size)]
+  if word == page.typed { :space } else { :letter(word[page.typed.size]) }
+}
+
+test "a careless scribe is only given prints that can be saved, and nothing panics" (
+  folio: Folio,
+  seed: u16,
+) {
+  set_time_limit(120s)
+  var cat = Cat(folio, seed), page = Manuscript(), mouse = Mouse(), rng = random.new(seed)
+  while not page.is_full() {
+    for _ in 0..rng.below(6) {
+      print = cat.advance(edit page, 0.25) else continue
+      line = line_of(print.square)
+      expect planner.find_plan(page, line, page.prints_that_are(:waiting)) is not none
+      expect page.prints_that_are(:blotted).all(blot => line_of(blot.square) != line)
+    }
+
+    _ = moves.apply(careless_move(page, edit rng), edit page, edit mouse) catch _ {}
+    cat.notice_writing(page)
+
+    // The page works these out after every move.
+    _ = (
+      suggestions.shelves(page),
+      counting.counts(page),
+      remarks.advice(page),
+      mouse.whisper(page),
+    )
+  }
+
+  tally = score.tally(page)
+  expect tally.gilded + tally.blots == page.prints.size
 }

@@ -11,6 +11,16 @@ blossoms into a gilded capital. Miss, and it stays as a blot.
 
 It's written in Stet, whose pages are experimental. It has only been tried in Chromium.
 
+## Questions for the owner
+
+- **Should a page that outruns the cat still earn its stars?** The goal is a fixed number of
+  capitals, and the cat makes at most one print a second. So a flawless Matins earns three stars at
+  three keys a second, but only one at four. The goal could be capped at the prints that were made,
+  though rushing would then be an easy way to three stars.
+- **Should the browser keep the writing?** It asks before a half-written page is left, but a phone
+  may not, and a crash loses it. A finished page goes with no question, leaving only its score,
+  unless its picture was saved. Either could be stored, at the price of a saved format to maintain.
+
 ## Playing
 
 Type a word, and press **Space** to ink it. **Enter** ends the line, **Backspace** takes back a
@@ -43,7 +53,7 @@ Prints:
 - A print never lands on writing, or on another print.
 - A print never lands on the word being typed, nor on a square that any listed ending of that word
   would need, nor on its space.
-- A print is only added along with a plan: listed words that carry on from what's written and typed
+- The cat only adds a print along with a plan: listed words that carry on from what's written and typed
   on its line, and absorb all of that line's other prints too. So a line with a blot gets no more.
   If the word being typed can only be finished by moving down to that line, the plan begins with it.
   The square and the plan are **checked on every call**, and the proof is that the checks let no
@@ -80,7 +90,9 @@ A cat that never stepped, or an empty list of words, would pass too. So these ar
   three stars. Someone who types much faster can outrun the cat.
 - The cat's pace and patience, and that it stands on the square that it stamps.
 - The suggestions count every word that they should, as compared with a slow model.
-- The remarks, the saved results, the keys, the phone's layout and the text that the page shows.
+- The remarks, the saved results, the keys, the questions before leaving, and the text that the page
+  shows. The layout is tried on fifteen sizes of touch screen, upright and on their sides.
+- That a careless scribe meets no panic or hang, over whole pages of random moves.
 - The canvas, by reading back its pixels. All 26 small letters, all 26 on a paw, a few gilded
   capitals and a hint are matched with the tracings in site/src/alphabet.txt. The numbers in empty
   squares are only told apart by how many digits they have. A blot, the cursor, a flower, the cheese
@@ -95,7 +107,7 @@ them, and no test hears whether turning them off silences them.
 - A word that outgrows its line moves whole to the next, and comes back if it's shortened. On the
   last line, the extra letter is refused.
 - A word that fills its line needs no space. Spaces can't be doubled, and no line can be left empty.
-- An inked word is final.
+- An inked word is final. Space and Enter don't repeat while they're held.
 - A hint takes back the word being typed. If that word has moved down, the hint is for the line that
   it left, and if there's nothing to save there, the mouse waits until it's inked or taken back.
 - A line that has a blot, or a print that can't be saved, gets no more prints.
@@ -103,7 +115,8 @@ them, and no test hears whether turning them off silences them.
   not before the page's first word. A line break alone doesn't count as a word. It also hurries when
   it has made too few for the folio's goal.
 - The list has about 7,000 words of up to eight letters, so some real words are refused. To add
-  one, put it in its alphabetical place in site/src/rules/words.txt.
+  one, put it in its alphabetical place in site/src/rules/words.txt. It hasn't been checked against
+  a dictionary.
 
 ## The code
 

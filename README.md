@@ -53,11 +53,11 @@ Prints:
 - A print never lands on writing, or on another print.
 - A print never lands on the word being typed, nor on a square that any listed ending of that word
   would need, nor on its space.
-- The cat only adds a print along with a plan: listed words that carry on from what's written and typed
-  on its line, and absorb all of that line's other prints too. So a line with a blot gets no more.
-  If the word being typed can only be finished by moving down to that line, the plan begins with it.
-  The square and the plan are **checked on every call**, and the proof is that the checks let no
-  unfair print through.
+- The cat only adds a print along with a plan: listed words that carry on from what's written and
+  typed on its line, and absorb all of that line's other prints too. So a line with a blot gets no
+  more. If the word being typed can only be finished by moving down to that line, the plan begins
+  with it. The square and the plan are **checked on every call**, and the proof is that the checks
+  let no unfair print through.
 - Once the cat has been told of the writing, it's only pouncing on a square where it may land.
 - A print is gilded exactly when an inked word has its letter in its square. Any other print that
   the quill has passed is a blot. The lists of each kind are complete, and in reading order.

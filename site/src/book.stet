@@ -8,7 +8,7 @@ import ./records
 import ./rules/folios { Folio }
 import ./rules/score { Stars }
 
-// The browser doesn't keep such a page, so each way of leaving one asks first.
+// The browser doesn't keep a half-written page, so each way of leaving one asks first.
 live is_half_written = not game.page.written.is_empty() and not game.page.is_full()
 
 task ask_before_leaving {

@@ -96,6 +96,33 @@ test "at one good key a second, the cat makes enough prints for three stars" {
   for folio in Folio.all { expect play_steadily(folio, seed).stars(folio.goal) == 3 }
 }
 
+// Plays a whole page from its first moment, as a scribe who plans each line does.
+fn play_briskly(folio: Folio, seed: Int, keys_a_second: Int, frames_a_second: Int) -> score.Tally {
+  var cat = Cat(folio, seed), page = Manuscript(), frames = 0, keys = 0
+  while not page.is_full() {
+    if keys * frames_a_second <= frames * keys_a_second {
+      press_a_good_key(edit page)
+      cat.notice_writing(page)
+      if page.typed.is_empty() { cat.notice_word() }
+      keys += 1
+    } else {
+      _ = cat.advance(edit page, 1.0 / F64(frames_a_second))
+      frames += 1
+    }
+  }
+
+  score.tally(page)
+}
+
+test "at eight good keys a second, Vespers and Matins still earn three stars" {
+  set_time_limit(120s)
+  seed = each(0..50)
+  for (folio, goal) in [(Folio.vespers, 20), (Folio.matins, 28)] {
+    tally = play_briskly(folio, seed, 8, 60)
+    expect tally.gilded >= goal and tally.blots == 0 and tally.stars(folio.goal) == 3
+  }
+}
+
 // Mostly carries on with some listed word, wherever that leads, and sometimes slips.
 fn careless_move(page: Manuscript, edit rng: Rng) -> Move {
   slips: List<Move> = [:erase_letter, :erase_word, :line_break, :space, :ask_mouse, :letter('q')]

@@ -13,10 +13,6 @@ It's written in Stet, whose pages are experimental. It has only been tried in Ch
 
 ## Questions for the owner
 
-- **Should a page that outruns the cat still earn its stars?** The goal is a fixed number of
-  capitals, and the cat makes at most one print a second. So a flawless Matins earns three stars at
-  three keys a second, but only one at four. The goal could be capped at the prints that were made,
-  though rushing would then be an easy way to three stars.
 - **Should the browser keep the writing?** It asks before a half-written page is left, but a phone
   may not, and a crash loses it. A finished page goes with no question, leaving only its score,
   unless its picture was saved. Either could be stored, at the price of a saved format to maintain.
@@ -30,7 +26,10 @@ a phone gets keys on the screen. **?** asks the mouse to solve the line, three t
 There are five folios, from a sleepy Lauds to a frantic Matins. Gild half of a folio's goal for one
 star, all of it for two, and leave no blots for three. A capital is worth 10 points, or 30 for J, Q,
 X and Z, multiplied by the number of capitals in its word. A word that's new to the page also earns
-a point a letter. A finished page can be saved as a picture. The browser keeps your best results
+a point a letter. The cat keeps up with a scribe who types **up to eight keys a second**. Anyone
+quicker may finish before it has made enough prints for the goal.
+
+A finished page can be saved as a picture. The browser keeps your best results
 and whether the sound is on. It doesn't keep a half-written page, so it asks before you leave one.
 
 ## The rules, and how they're kept
@@ -59,6 +58,7 @@ Prints:
   with it. The square and the plan are **checked on every call**, and the proof is that the checks
   let no unfair print through.
 - Once the cat has been told of the writing, it's only pouncing on a square where it may land.
+- However much it hurries, each print passes those same checks, and leaves the cat standing on it.
 - A print is gilded exactly when an inked word has its letter in its square. Any other print that
   the quill has passed is a blot. The lists of each kind are complete, and in reading order.
 
@@ -86,9 +86,9 @@ The proofs stop in these places:
 
 A cat that never stepped, or an empty list of words, would pass too. So these are **only tested**:
 
-- A scribe who plans each line never has to blot, and at a key a second meets enough prints for
-  three stars. Someone who types much faster can outrun the cat.
-- The cat's pace and patience, and that it stands on the square that it stamps.
+- A scribe who plans each line never has to blot, and at up to eight keys a second meets enough
+  prints for three stars. One who skips lines before the cat's first print may not.
+- The cat's pace and patience, and that it never hurries for a slow writer.
 - The suggestions count every word that they should, as compared with a slow model.
 - The remarks, the saved results, the keys, the questions before leaving, and the text that the page
   shows. The layout is tried on fifteen sizes of touch screen, upright and on their sides.
@@ -112,8 +112,10 @@ them, and no test hears whether turning them off silences them.
   it left, and if there's nothing to save there, the mouse waits until it's inked or taken back.
 - A line that has a blot, or a print that can't be saved, gets no more prints.
 - The cat allows itself an extra print after 15 seconds without a word, and another after 30, but
-  not before the page's first word. A line break alone doesn't count as a word. It also hurries when
-  it has made too few for the folio's goal.
+  not before the page's first word. A line break alone doesn't count as a word. It also adds more
+  when it has made too few for the folio's goal.
+- The cat moves eight times as fast while the inked words are ahead of two keys a second. A scribe
+  who stops to think can save up a line's worth of keys, and type them at any speed.
 - The list has about 7,000 words of up to eight letters, so some real words are refused. To add
   one, put it in its alphabetical place in site/src/rules/words.txt. It hasn't been checked against
   a dictionary.

@@ -1,5 +1,7 @@
 import test_tabs { css, wait }
-import ./player { open_game, open_with_prints, text_of, type_keys }
+import ./player { open_game, open_with_prints, text_of, type_keys, waiting_prints }
+import ./rules/helpers { press }
+import ./rules/planner
 
 with test_tabs
 
@@ -74,4 +76,22 @@ test "the cat keeps its course if the writing leaves room for its print" {
 
   // A leap that began with that key wouldn't have ended yet.
   expect text_of(tab, "#prints-waiting li") == "A at line 1, square 6"
+}
+
+test "Matins earns three stars at eight keys a second" {
+  set_time_limit(180s)
+  tab = open_game()
+  tab.set_frame_rate(8)
+  tab.click("Matins")
+  var mirror = Manuscript()
+  while not mirror.is_full() {
+    plan = planner.find_plan(mirror, mirror.quill / 18, waiting_prints(tab)) else panic("unfair")
+    word = plan.first()?.text else "a"
+    key = if mirror.typed == word { " " } else { "{Char(word[mirror.typed.size])}" }
+    type_keys(tab, key)
+    press(edit mirror, key)
+    wait(125ms)
+  }
+
+  expect text_of(tab, ".colophon .rating") == "★★★"
 }

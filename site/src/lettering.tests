@@ -28,7 +28,9 @@ test "the word being typed is drawn whole on the next line once it outgrows its 
   tab = open_game()
   reader = Reader(tab)
   type_keys(tab, "a/the cat is not bad")
-  wait(500ms)
+
+  // The cat hurries after so many keys at once, and stands in front of the word for a moment.
+  wait(5s)
   expect reader.text(:typed, 2, 16, 18) == "bad" and reader.text(:typed, 3, 1, 1) == " "
   type_keys(tab, "g")
   wait(250ms)

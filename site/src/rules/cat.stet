@@ -3,7 +3,8 @@
 import random { Rng }
 import ./fair_play
 import ./folios { Folio }
-import ./grid { Print, Word, column_of, line_of, squares }
+import ./grid { Print, Word, column_of, columns, line_of, squares }
+import ./lexicon
 import ./manuscript { Manuscript, carries_on }
 import ./mischief { Step }
 
@@ -14,10 +15,21 @@ const most_extra_prints = 2
 // It aims to have made enough prints for the goal while this many squares are still to be written.
 const squares_to_spare = 30
 
+// At its usual pace it can follow this many keys a second. In a hurry it's `haste` times as quick.
+const calm_pace = 2.0
+const haste = 8
+
+// The keys that it takes to write and ink the longest word.
+const word_of_keys = F64(lexicon.longest_word + 1)
+
 // A place on the page, which may be between squares or in the margin.
 pub data Spot { column: F64, line: F64 }
 
 pub const ink_puddle = Spot { column: 14.5, line: 8.35 }
+
+fn spot_of(square: Int) -> Spot {
+  Spot { column: F64(column_of(square)), line: F64(line_of(square)) }
+}
 
 pub type Activity = resting | crouching | pouncing(Step) | perching | leaving
 
@@ -38,9 +50,12 @@ pub type Cat {
   takeoff_height: F64 = 0.0,
   elapsed: F64 = 0.0,
   seconds_ignored: F64 = 0.0,
+  // It hurries while the inked words have taken more keys than this.
+  keys_expected: F64 = word_of_keys,
   folio: Folio,
   rng: Rng,
 }
+  claim if @activity is :pouncing(step) { identical(@to, spot_of(step.print.square)) }
 
 pub fn Cat.new(folio: Folio, seed: Int) -> Cat { Cat { folio, rng: random.new(seed) } }
 
@@ -83,8 +98,32 @@ pub fn Cat.advance(edit self, edit page: Manuscript, seconds: F64) -> Print? {
     any plan: List<Word> { fair_play.is_fair(old page, print, plan) }
   }
 
-  @elapsed += seconds
+  // However much it hurries, it's left standing on the square that it has stamped.
+  claim if result is some(print) {
+    not @is_airborne() and identical(@spot(), spot_of(print.square))
+  }
+
   @seconds_ignored += seconds
+
+  // A scribe who stops to think can save up a line's worth of keys, and write it in one go. One who
+  // has rushed only owes a word's worth, so the cat soon calms down.
+  keys = keys_inked(page)
+  @keys_expected =
+    (@keys_expected + calm_pace * seconds).clamp(keys - word_of_keys, keys + F64(columns))
+  turns = if keys > @keys_expected { haste } else { 1 }
+  for _ in 0..turns {
+    if @act(edit page, seconds) is some(print) { return print }
+  }
+
+  none
+}
+
+// A word takes a key for each letter, and one more to ink it.
+fn keys_inked(page: Manuscript) -> F64 { F64(page.written.sum(word => word.text.size + 1)) }
+
+// Gets on with its activity, and begins the next if that's done.
+fn Cat.act(edit self, edit page: Manuscript, seconds: F64) -> Print? {
+  @elapsed += seconds
   if @progress() < 1.0 { return none }
   match copy @activity {
     :resting => @begin(if @next_step(page) is none { :resting } else { :crouching })
@@ -139,16 +178,15 @@ fn Cat.leap(edit self, page: Manuscript) {
   @takeoff_height = @height()
   @from = @spot()
   if @next_step(page) is some(step) {
-    square = step.print.square
-    @to = Spot { column: F64(column_of(square)), line: F64(line_of(square)) }
     @begin(:pouncing(step))
   } else {
-    @to = ink_puddle
     @begin(if @from == ink_puddle { :resting } else { :leaving })
+    @to = ink_puddle
   }
 }
 
 fn Cat.begin(edit self, take activity: Activity) {
+  if activity is :pouncing(step) { @to = spot_of(step.print.square) }
   @activity = activity
   @elapsed = 0.0
 }

@@ -52,6 +52,16 @@ test "the cat stands on the square that it stamps" {
   expect cat.spot().line * 18.0 + cat.spot().column == F64(page.prints[0].square)
 }
 
+test "so does a cat in a hurry, even at four frames a second" {
+  var cat = Cat(:matins, each(0..10)), page = page_after("the cat is a scribe of the old hall ")
+  for _ in 0..12 {
+    print = cat.advance(edit page, 0.25) else continue
+    expect cat.height() == 0.0 and cat.spot().line * 18.0 + cat.spot().column == F64(print.square)
+  }
+
+  expect page.prints.size >= 8
+}
+
 test "the cat turns in the air if the writing reaches its square" {
   seed = each(0..10)
   var cat = Cat(:lauds, seed), page = Manuscript()
@@ -179,6 +189,54 @@ test "at up to eight keys a second, a scribe who plans each line earns three sta
   for folio in Folio.all {
     expect play_briskly(folio, seed, keys_a_second, frames_a_second, habit).stars(folio.goal) == 3
   }
+}
+
+test "a page of one word a line earns no star, however quickly it's written" {
+  (seed, frames_a_key) = (each(0..10), each(0, 8, 60))
+  var cat = Cat(:matins, seed), page = Manuscript()
+  for key in "a/a/a/a/a/a/a/".chars {
+    for _ in 0..frames_a_key { _ = cat.advance(edit page, 1.0 / 60.0) }
+    press(edit page, "{key}")
+    cat.notice_writing(page)
+  }
+
+  expect score.tally(page).stars(28) == 0
+}
+
+// Gives the shortest time between two prints, in twentieths of a second, while each group of keys
+// is typed at once and followed by a pause.
+fn closest_prints(edit cat: Cat, edit page: Manuscript, groups: [Text], pause: Int) -> Int {
+  var closest = 1000, since = 1000
+  for keys in groups {
+    press(edit page, keys)
+    cat.notice_writing(page)
+    for _ in 0..pause {
+      since += 1
+      if cat.advance(edit page, 0.05) is none { continue }
+      (closest, since) = (min(closest, since), 0)
+    }
+  }
+
+  closest
+}
+
+test "a slow writer never gets more than a print a second" {
+  seed = each(0..10)
+  steady = "question a question/a/a/the cat is a scribe/a/"
+  (groups, pause): (List<Text>, Int) = each(
+    (steady.bytes.map(key => "{Char(key)}"), 10),
+    (["question ", "faithful ", "a/", "a/", "umbrella "], 90),
+    (["", "a big cat is here ", "the old dog is in ", "a big cat is here "], 180),
+  )
+  var cat = Cat(:matins, seed), page = Manuscript()
+  expect 20 <= closest_prints(edit cat, edit page, groups, pause) <= 22
+}
+
+test "the cat calms down six seconds after a rush" {
+  seed = each(0..10)
+  var cat = Cat(:matins, seed), page = Manuscript()
+  expect closest_prints(edit cat, edit page, ["the cat is a scribe of the old hall "], 120) < 5
+  expect 20 <= closest_prints(edit cat, edit page, ["a/"], 100) <= 22
 }
 
 // Mostly carries on with some listed word, wherever that leads, and sometimes slips.

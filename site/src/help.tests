@@ -1,5 +1,5 @@
-import test_tabs { css }
-import ./player { open_game, screens, text_of, type_keys }
+import test_tabs { css, wait }
+import ./player { open_game, open_with_prints, screens, text_of, type_keys }
 
 with test_tabs
 
@@ -13,6 +13,23 @@ test "reading the instructions leaves a half-typed word as it was" {
   expect not tab.is_visible("Back to the page")
   type_keys(tab, " ")
   expect text_of(tab, "#lines li") == "cat"
+}
+
+test "reading the instructions isn't dawdling" {
+  set_time_limit(120s)
+  tab = open_with_prints()
+  type_keys(tab, "a ")
+  wait(10s)
+  tab.click("How to play")
+  wait(40s)
+  expect tab.count(css("#prints-waiting li")) == 2
+  tab.click("Back to the page")
+
+  // The cat's patience has five seconds to run, and it then takes over one to crouch and leap.
+  wait(6s)
+  expect tab.count(css("#prints-waiting li")) == 2
+  wait(1s)
+  expect tab.count(css("#prints-waiting li")) == 3
 }
 
 test "on a small phone, the instructions open at their beginning" {

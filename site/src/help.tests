@@ -32,6 +32,30 @@ test "reading the instructions isn't dawdling" {
   expect tab.count(css("#prints-waiting li")) == 3
 }
 
+test "behind any dialog the cat makes no print, and it then carries on from where it was" {
+  set_time_limit(300s)
+  (opener, closer) = each(
+    ("How to play", "Back to the page"),
+    ("How to play", "escape"),
+    ("Matins", "Keep writing"),
+    ("Matins", "escape"),
+  )
+
+  // It's in the air on the way to its first print, or has nearly run out of patience.
+  (before, prints, still_to_go) = each((1250ms, 0, 250ms), (13s, 2, 3s))
+  tab = open_game()
+  type_keys(tab, "a ")
+  wait(before)
+  tab.click(opener)
+  wait(16s)
+  expect tab.count(css("#prints-waiting li")) == prints
+  if closer == "escape" { tab.press(closer) } else { tab.click(closer) }
+  wait(still_to_go - 250ms)
+  expect tab.count(css("#prints-waiting li")) == prints
+  wait(1s)
+  expect tab.count(css("#prints-waiting li")) == prints + 1
+}
+
 test "on a small phone, the instructions open at their beginning" {
   tab = open_game()
   tab.resize(360, 600)

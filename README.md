@@ -88,7 +88,8 @@ A cat that never stepped, or an empty list of words, would pass too. So these ar
 
 - A scribe who plans each line never has to blot, and at up to eight keys a second meets enough
   prints for three stars. One who skips lines before the cat's first print may not.
-- The cat's pace and patience, and that it never hurries for a slow writer.
+- The cat's pace and patience, that it never hurries for a slow writer, and that it waits behind a
+  dialog.
 - The suggestions count every word that they should, as compared with a slow model.
 - The remarks, the saved results, the keys, the questions before leaving, and the text that the page
   shows. The layout is tried on fifteen sizes of touch screen, upright and on their sides.
@@ -114,6 +115,8 @@ them, and no test hears whether turning them off silences them.
 - The cat allows itself an extra print after 15 seconds without a word, and another after 30, but
   not before the page's first word. A line break alone doesn't count as a word. It also adds more
   when it has made too few for the folio's goal.
+- The game stands still behind the instructions and the question about a fresh page, so the cat
+  makes no print and loses no patience. If it was in the air, it lands once they're closed.
 - The cat moves eight times as fast while the inked words are ahead of two keys a second. A scribe
   who stops to think can save up a line's worth of keys, and type them at any speed.
 - The list has about 7,000 words of up to eight letters, so some real words are refused. To add

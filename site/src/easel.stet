@@ -24,12 +24,15 @@ fn animate(canvas: HTMLCanvasElement) {
     now = await Window.next_frame()
 
     // A hidden tab gets no frames, so a long gap counts as a short one.
-    game.advance(min(now - last_frame, 250.0) / 1000.0)
+    if not is_covered() { game.advance(min(now - last_frame, 250.0) / 1000.0) }
     last_frame = now
     layers.fit(max(F64(canvas.client_width) * window.device_pixel_ratio, layout.width))
     layers.draw()
   }
 }
+
+// The game stands still behind a dialog.
+fn is_covered() -> Bool { document.query_selector("dialog[open]") is not none }
 
 fn pen_for(canvas: HTMLCanvasElement) -> Pen {
   canvas.get_context("2d") else panic("this browser has no 2D canvas")

@@ -32,6 +32,15 @@ pub fn type_keys(tab: BrowserTab, keys: Str) {
 
 pub fn text_of(tab: BrowserTab, selector: Str) -> Text { tab.texts(css(selector)).join("|") }
 
+// All that's on the desk: the folio, the writing, the prints, any hint, the score and the cheese.
+pub fn desk_of(tab: BrowserTab) -> List<Text> {
+  parts = [
+    "[aria-current=true]", "#lines li", "#draft", "#prints-waiting li", "#prints-gilded li",
+    "#prints-blotted li", "#whisper", ".ledger dd", "aside > button", ".colophon",
+  ]
+  parts.map(part => text_of(tab, part))
+}
+
 // A test's random numbers are always the same. The cat begins with an A in square 6 of the first
 // line and an L in square 12, which "the cat is lazy" happens to absorb.
 pub fn open_with_prints() -> BrowserTab {

@@ -1,0 +1,1 @@
+// The page that's on the desk, which the browser keeps.

@@ -28,3 +28,23 @@ test "a reload brings back a half-written page, and then a finished one" {
   expect becomes_true(5s, () => tab.downloads().size == 1)
   expect tab.downloads()[0].name == "the-hour-of-terce.png"
 }
+
+test "coming back after any move or print finds the desk as it was" {
+  set_time_limit(300s)
+  tab = open_game()
+  tab.click(each("Lauds", "Matins"))
+
+  // These have a hint, a capital, a slip, a word that moves down and back, blots and the last line.
+  for keys in [
+    "", "?", "the cat ", "is zq", "<", "<umbrella", "<<<<<<", "<<a/", "?", "a/a/a/a/a/", "a/",
+  ] {
+    for step in ["type", "wait"] {
+      if step == "type" { type_keys(tab, keys) } else { wait(3s) }
+      before = desk_of(tab)
+      tab.reload()
+      expect desk_of(tab) == before
+    }
+  }
+
+  expect tab.is_visible("The abbot inspects your page") and tab.browser_messages() == []
+}

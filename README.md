@@ -11,12 +11,6 @@ blossoms into a gilded capital. Miss, and it stays as a blot.
 
 It's written in Stet, whose pages are experimental. It has only been tried in Chromium.
 
-## Questions for the owner
-
-- **Should the browser keep the writing?** It asks before a half-written page is left, but a phone
-  may not, and a crash loses it. A finished page goes with no question, leaving only its score,
-  unless its picture was saved. Either could be stored, at the price of a saved format to maintain.
-
 ## Playing
 
 Type a word, and press **Space** to ink it. **Enter** ends the line, **Backspace** takes back a
@@ -29,8 +23,9 @@ X and Z, multiplied by the number of capitals in its word. A word that's new to 
 a point a letter. The cat keeps up with a scribe who types **up to eight keys a second**. Anyone
 quicker may finish before it has made enough prints for the goal.
 
-A finished page can be saved as a picture. The browser keeps your best results
-and whether the sound is on. It doesn't keep a half-written page, so it asks before you leave one.
+A finished page can be saved as a picture. The browser keeps your best results, whether the sound is
+on, and the page that's on the desk, so you can leave and come back to it. Starting afresh replaces
+that page, and the folio buttons ask first if it's half written.
 
 ## The rules, and how they're kept
 
@@ -74,25 +69,36 @@ Scores and help:
   neither cheese nor typing.
 - The empty squares up to a line's next print are numbered by the length of a word that ends there.
 
+Coming back:
+
+- Whatever is stored, the page that opens keeps the rules of writing, since it's written afresh by
+  the same moves. It has no more than three pieces of cheese.
+- A kept page either comes back with the same folio, words, typing, prints, cheese and paid line, and
+  so the same score, or is refused. That's **checked on every call**.
+
 The proofs stop in these places:
 
 - They're about calls that return, so they don't rule out a panic or a hang.
 - They take words.txt as it is. That it has only small letters, eight at most, is tested.
 - They don't cover the vars in game.stet. That a key makes the right move, that the cat is told of
-  each one, and that only opening a folio replaces the page, are only tested.
+  each one, that each change is stored, and that only opening a folio or a kept page replaces the
+  page, are only tested.
 - Of the drawing, they only say that a print is never lettered with another's capital, and that a
   word's letters are only sent to their own squares. Drawing nothing would pass, and those three
   claims in site/src/art assume that Stet's experimental model of a page is right.
 
-A cat that never stepped, or an empty list of words, would pass too. So these are **only tested**:
+A cat that never stepped, an empty list of words, or a game that refused every kept page, would pass
+too. So these are **only tested**:
 
 - A scribe who plans each line never has to blot, and at up to eight keys a second meets enough
   prints for three stars. One who skips lines before the cat's first print may not.
 - The cat's pace and patience, that it never hurries for a slow writer, and that it waits behind a
   dialog.
+- A page that was really played is never refused, a damaged or forged one is, and none makes the
+  game panic. Coming back after a crash is simulated, and was tried by hand by killing Chromium.
 - The suggestions count every word that they should, as compared with a slow model.
-- The remarks, the saved results, the keys, the questions before leaving, and the text that the page
-  shows. The layout is tried on fifteen sizes of touch screen, upright and on their sides.
+- The remarks, the saved results, the keys, the question before a fresh page, and the text that the
+  page shows. The layout is tried on fifteen sizes of touch screen, upright and on their sides.
 - That a careless scribe meets no panic or hang, over whole pages of random moves.
 - The canvas, by reading back its pixels. All 26 small letters, all 26 on a paw, a few gilded
   capitals and a hint are matched with the tracings in site/src/alphabet.txt. The numbers in empty
@@ -119,6 +125,12 @@ them, and no test hears whether turning them off silences them.
   makes no print and loses no patience. If it was in the air, it lands once they're closed.
 - The cat moves eight times as fast while the inked words are ahead of two keys a second. A scribe
   who stops to think can save up a line's worth of keys, and type them at any speed.
+- A kept page is refused if a word, the quill or the cheese is where no moves could have left it, or
+  if a print isn't one of its folio's letters, or couldn't have been saved. A fresh Lauds then opens.
+  So taking a word off the list can cost someone their kept page.
+- The cat comes back to its puddle, with all of its patience.
+- Each tab carries on with its own page, and the one that changed last is kept, even if the change
+  was the cat's. If nothing can be stored, a line under the score says so.
 - The list has about 7,000 words of up to eight letters, so some real words are refused. To add
   one, put it in its alphabetical place in site/src/rules/words.txt. It hasn't been checked against
   a dictionary.
@@ -126,8 +138,8 @@ them, and no test hears whether turning them off silences them.
 ## The code
 
 site/src/rules has the game, with no vars or views. site/src/art draws it, including the
-handwriting, so there are no fonts or images to load. In site/src, game.stet has the state, and
-most of the other files are views. transcript.stet describes the canvas for a screen reader.
+handwriting, so there are no fonts or images to load. In site/src, game.stet has the state,
+drawer.stet stores it, and most of the other files are views. transcript.stet describes the canvas for a screen reader.
 
 The page uses Stet's look, icons and dialogs. It leaves out widgets/combobox, since words are typed
 on the canvas and not in a field, and Enter has to end the line. It leaves out widgets/shortcuts,

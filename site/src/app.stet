@@ -2,6 +2,7 @@
 import icons { Icon }
 import widgets/dialog
 import ./book { Colophon, Contents }
+import ./drawer
 import ./easel { Easel }
 import ./game
 import ./help { HelpButton, Welcome }
@@ -29,6 +30,9 @@ view Page() {
     </div>
     <aside>
       <Ledger/>
+      if drawer.has_failed {
+        <small role="alert">"This browser can’t keep your page."</small>
+      }
       if game.page.is_full() {
         <Colophon/>
       } else {

@@ -1,6 +1,5 @@
 // Choosing a folio, and what's shown when one is finished.
 import icons { Icon }
-import router
 import widgets/dialog
 import ./easel
 import ./game
@@ -8,14 +7,8 @@ import ./records
 import ./rules/folios { Folio }
 import ./rules/score { Stars }
 
-// The browser doesn't keep a half-written page, so each way of leaving one asks first.
+// The browser keeps only one page, so a half-written one isn't replaced without asking.
 live is_half_written = not game.page.written.is_empty() and not game.page.is_full()
-
-task ask_before_leaving {
-  run while @is_half_written
-
-  await router.ask_before_leaving("Leave? What you have written on this page will be lost.")
-}
 
 pub view Contents() {
   <nav aria-label="Folios">

@@ -1,5 +1,5 @@
 import test_tabs { BrowserTab, becomes_true, wait }
-import ./player { open_game, open_with_prints, play_perfectly, text_of, type_keys }
+import ./player { desk_of, open_game, open_with_prints, play_perfectly, text_of, type_keys }
 
 with test_tabs
 
@@ -39,18 +39,12 @@ test "a half-written page is only given up after a question" {
   expect text_of(tab, "#lines li") == "" and text_of(tab, ".ledger dd") == "0|0 of 28|0"
 }
 
-test "a reload asks before it throws a half-written page away" {
-  tab = open_game()
-  type_keys(tab, "the cat ")
-  tab.reload()
-  expect tab.browser_messages() == ["Leave site?"]
-}
-
-test "each way of leaving a page asks first, exactly when it's half written" {
+test "a folio's button asks first exactly when the page is half written, and the browser never does" {
   set_time_limit(180s)
   (keys, should_ask) = each(("the", false), ("the ", true), ("a/a/a/a/a/a/a/", false))
   tab = open_game()
   type_keys(tab, keys)
+  before = desk_of(tab)
   way = each("folio", "reload", "address")
   match way {
     "folio" => tab.click("Terce")
@@ -58,13 +52,12 @@ test "each way of leaving a page asks first, exactly when it's half written" {
     else => tab.visit("/index.html")
   }
 
-  has_asked = if way == "folio" {
-    tab.is_visible("Keep writing")
+  expect tab.browser_messages() == []
+  if way == "folio" {
+    expect tab.is_visible("Keep writing") == should_ask
   } else {
-    tab.browser_messages() == ["Leave site?"]
+    expect desk_of(tab) == before
   }
-
-  expect has_asked == should_ask
 }
 
 test "the last folio leads nowhere, and can be saved as a picture" {

@@ -1,5 +1,6 @@
-import test_tabs { becomes_true, wait }
-import ./player { desk_of, open_game, text_of, type_keys }
+import test_tabs { BrowserTab, TestColor, becomes_true, wait }
+import ./player { desk_of, open_game, open_with_prints, text_of, type_keys, waiting_prints }
+import ./reader { Reader }
 
 with test_tabs
 
@@ -47,4 +48,129 @@ test "coming back after any move or print finds the desk as it was" {
   }
 
   expect tab.is_visible("The abbot inspects your page") and tab.browser_messages() == []
+}
+
+const key = "cat-helps-write.page"
+
+fn stored_page(tab: BrowserTab) -> Text { tab.stored(:unsent, key) else panic("no page is kept") }
+
+test "a kept page is on the canvas at once, with its capital, its blot and its cheese" {
+  tab = open_with_prints()
+  type_keys(tab, "?the cat the sa")
+  tab.reload()
+  wait(500ms)
+  reader = Reader(tab)
+  expect reader.text(:inked, 1, 1, 5) == "the c" and reader.text(:typed, 1, 13, 14) == "sa"
+  expect reader.letter(:gilded, 1, 6) == "A"
+  expect reader.color(1, 12, 0.0, 0.0) == TestColor { r: 0x4a, g: 0x36, b: 0x29, a: 255 }
+  expect tab.is_visible("Ask the mouse (2 left)")
+}
+
+test "starting afresh replaces the kept page, and declining to doesn't" {
+  tab = open_game()
+  type_keys(tab, "the cat ")
+  tab.click("Nones")
+  (answer, title, writing) =
+    each(("Start afresh", "Nones", ""), ("Keep writing", "Lauds", "the cat"))
+  tab.click(answer)
+  tab.reload()
+  expect text_of(tab, "[aria-current=true]").starts_with(title)
+  expect text_of(tab, "#lines li") == writing
+}
+
+test "time away isn't dawdling" {
+  set_time_limit(120s)
+  tab = open_with_prints()
+  type_keys(tab, "a ")
+  tab.hide()
+  wait(1m)
+  tab.show()
+  wait(2s)
+  expect waiting_prints(tab).size == 2
+  tab.close()
+  wait(1h)
+  later = open_game()
+  wait(14s)
+  expect waiting_prints(later).size == 2
+  wait(4s)
+  expect waiting_prints(later).size == 3
+}
+
+test "each of two tabs has its own page, and the one that changed last is kept" {
+  set_time_limit(120s)
+  (first, second) = (open_game(), open_game())
+  type_keys(first, "the ")
+  type_keys(second, "my ")
+  type_keys(first, "cat ")
+  expect text_of(second, "#lines li") == "my" and text_of(open_game(), "#lines li") == "the cat"
+  type_keys(second, "dog ")
+
+  // None of these keys changes the page.
+  type_keys(first, " <?")
+  expect text_of(first, "#lines li") == "the cat"
+  first.reload()
+  expect text_of(first, "#lines li") == "my dog"
+}
+
+test "a page that's damaged or against the rules gives way to a fresh Lauds, and the stars stay" {
+  set_time_limit(300s)
+  tab = open_game()
+  fresh = desk_of(tab)[1..].map(part => part)
+  tab.store(:local, "cat-helps-write.records", `{"by_folio":{"lauds":{"points":60,"stars":1}}}`)
+  tab.click("Nones")
+  type_keys(tab, "the cat ")
+  whole = stored_page(tab)
+  for damaged in [
+    whole[..whole.size / 2],
+    whole.replace(`"cat"`, `"zzz"`),
+    whole.replace(`"cheeses":3`, `"cheeses":9007199254740991`),
+    whole.replace("nones", "compline"),
+    "",
+    "[".repeat(100_000),
+  ] {
+    tab.store(:unsent, key, damaged)
+    tab.reload()
+    expect text_of(tab, "[aria-current=true]") == "Lauds ★☆☆" and desk_of(tab)[1..] == fresh
+  }
+
+  type_keys(tab, "so ")
+  tab.reload()
+  expect text_of(tab, "#lines li") == "so"
+}
+
+test "what a crash took comes back when it arrives, along with its record" {
+  tab = open_game()
+  type_keys(tab, "the ")
+  stale = stored_page(tab)
+  type_keys(tab, "cat/a/a/a/a/a/a/")
+  (latest, finished) = (stored_page(tab), desk_of(tab))
+  wait(1m)
+
+  // A browser that's killed can forget its last minute of saves. Stet then puts the page back.
+  tab.store(:unsent, key, stale, is_heard: false)
+  tab.store(:local, "cat-helps-write.records", none, is_heard: false)
+  tab.reload()
+  expect text_of(tab, "#lines li") == "the"
+  tab.store(:unsent, key, latest)
+  expect desk_of(tab) == finished
+}
+
+test "if nothing can be stored, the game says so, and still plays by taps" {
+  set_time_limit(120s)
+  tab = open_with_prints()
+  tab.resize(320, 568)
+  expect text_of(tab, "[role=alert]") == ""
+  tab.store(:unsent, key, none)
+  tab.set_storage_full(true)
+  for word in ["the", "cat"] {
+    for letter in word.chars { tab.tap("Letter {letter}") }
+    tab.tap("Ink the word")
+  }
+
+  expect text_of(tab, "[role=alert]") == "This browser can’t keep your page."
+  expect text_of(tab, ".ledger dd") == "16|1 of 10|0"
+  type_keys(tab, "/a/a/a/a/a/a/")
+  tab.click("On to Terce")
+  type_keys(tab, "so ")
+  expect text_of(tab, "#lines li") == "so" and tab.stored(:unsent, key) is none
 }

@@ -1,9 +1,11 @@
 // The state of the game, and what the player can do to it.
+import ./drawer
 import ./records
 import ./rules/cat { Cat }
 import ./rules/folios { Folio }
 import ./rules/grid { Print }
 import ./rules/hints { Mouse }
+import ./rules/keeping { Desk, Kept }
 import ./rules/lexicon
 import ./rules/manuscript { Manuscript }
 import ./rules/moves { Move }
@@ -13,7 +15,7 @@ import ./sound
 
 pub var folio = Folio.lauds
 pub var page = Manuscript()
-pub var cat = new_cat(:lauds)
+pub var cat = new_cat(:lauds, Manuscript())
 pub var mouse = Mouse()
 
 // What the page has to say about the latest move.
@@ -30,23 +32,40 @@ pub live remark = @reaction else remarks.advice(@page)
 pub live whisper = @mouse.whisper(@page)
 pub live is_misspelled = lexicon.starting_with(@page.typed).is_empty()
 
-fn new_cat(chosen: Folio) -> Cat { Cat(chosen, Random.below(1_000_000_000)) }
+fn new_cat(chosen: Folio, sheet: Manuscript) -> Cat {
+  Cat(chosen, Random.below(1_000_000_000), sheet)
+}
+
+fn kept() -> Kept {
+  keeping.keep(Desk { folio: @folio, page: @page, mouse: @mouse })
+}
+
+pub fn resume(desk: Desk) {
+  @folio = desk.folio
+  @page = desk.page
+  @cat = new_cat(desk.folio, desk.page)
+  @mouse = desk.mouse
+  @changed_at = Map()
+  @reaction = none
+
+  // A crash can take the record of a finished page, and leave the page.
+  if @page.is_full() { records.enter(@folio, @tally) }
+}
 
 pub fn open(chosen: Folio) {
-  @folio = chosen
-  @page = Manuscript()
-  @cat = new_cat(chosen)
-  @mouse = Mouse()
-  @changed_at = Map()
+  resume(Desk { folio: chosen, page: Manuscript(), mouse: Mouse() })
+  drawer.put(kept())
   @reaction = "{chosen.mood} Gild {chosen.goal} prints to fill the margins with flowers."
 }
 
-pub fn age_of(print: Print) -> F64 { @time - (@changed_at.get(print.square) else 0.0) }
+// A print that came back with a kept page has long been dry.
+pub fn age_of(print: Print) -> F64 { @time - (@changed_at.get(print.square) else -60.0) }
 
 pub fn advance(seconds: F64) {
   @time += seconds
   print = @cat.advance(edit @page, seconds) else return
   @changed_at[print.square] = @time
+  drawer.put(kept())
   sound.thump()
 }
 
@@ -60,11 +79,14 @@ pub fn play(move: Move) {
   sound.scratch()
   @reaction = none
   waiting = @page.prints_that_are(:waiting)
-  (quill, words) = (@page.quill, @page.written.size)
+  before = kept()
   apply(move) catch refusal { @reaction = remarks.for_refusal(@page, refusal) }
+
+  // A key that changes nothing leaves another tab's page as the one that's kept.
+  if kept() != before { drawer.put(kept()) }
   @cat.notice_writing(@page)
-  if @page.written.size > words { @cat.notice_word() }
-  if @page.quill > quill {
+  if @page.written.size > before.written.size { @cat.notice_word() }
+  if @page.quill > before.quill {
     settle(waiting.filter(print => @page.fate(print) != :waiting))
   }
 }

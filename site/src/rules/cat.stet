@@ -51,13 +51,16 @@ pub type Cat {
   elapsed: F64 = 0.0,
   seconds_ignored: F64 = 0.0,
   // It hurries while the inked words have taken more keys than this.
-  keys_expected: F64 = word_of_keys,
+  keys_expected: F64,
   folio: Folio,
   rng: Rng,
 }
   claim if @activity is :pouncing(step) { identical(@to, spot_of(step.print.square)) }
 
-pub fn Cat.new(folio: Folio, seed: Int) -> Cat { Cat { folio, rng: random.new(seed) } }
+// What's already on the page gives it no reason to hurry.
+pub fn Cat.new(folio: Folio, seed: Int, page: Manuscript = Manuscript()) -> Cat {
+  Cat { folio, rng: random.new(seed), keys_expected: keys_inked(page) + word_of_keys }
+}
 
 // How much of its activity is done, from 0 to 1.
 pub fn Cat.progress(self) -> F64 { min(@elapsed / seconds_for(@activity), 1.0) }

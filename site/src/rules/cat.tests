@@ -1,8 +1,8 @@
 import ./counting
-import ./helpers { page_after, press, press_a_good_key }
+import ./helpers { careless_move, page_after, press, press_a_good_key }
 import ./hints { Mouse }
 import ./lexicon
-import ./moves { Move }
+import ./moves
 import ./planner
 import ./remarks
 import ./score
@@ -232,20 +232,17 @@ test "a slow writer never gets more than a print a second" {
   expect 20 <= closest_prints(edit cat, edit page, groups, pause) <= 22
 }
 
+test "the cat doesn't hurry over a page that was kept" {
+  var page = page_after("the cat is a scribe of the old hall ")
+  var cat = Cat(:matins, each(0..10), page)
+  expect 20 <= closest_prints(edit cat, edit page, [""], 120) <= 22
+}
+
 test "the cat calms down six seconds after a rush" {
   seed = each(0..10)
   var cat = Cat(:matins, seed), page = Manuscript()
   expect closest_prints(edit cat, edit page, ["the cat is a scribe of the old hall "], 120) < 5
   expect 20 <= closest_prints(edit cat, edit page, ["a/"], 100) <= 22
-}
-
-// Mostly carries on with some listed word, wherever that leads, and sometimes slips.
-fn careless_move(page: Manuscript, edit rng: Rng) -> Move {
-  slips: List<Move> = [:erase_letter, :erase_word, :line_break, :space, :ask_mouse, :letter('q')]
-  endings = lexicon.starting_with(page.typed)
-  if endings.is_empty() or rng.below(10) == 0 { return slips[rng.below(slips.size)] }
-  word = endings[rng.below(endings.size)]
-  if word == page.typed { :space } else { :letter(word[page.typed.size]) }
 }
 
 test "a careless scribe is only given prints that can be saved, and nothing panics" (

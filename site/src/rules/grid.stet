@@ -1,4 +1,5 @@
 // The ruled page. Its squares are numbered from 0, in reading order.
+import json { Json }
 
 pub const columns = 18
 pub const lines = 7
@@ -29,6 +30,7 @@ pub fn start_of_next_line(square: Int) -> Int {
 
 // A letter that the cat has left in a square.
 pub data Print { square: Int, letter: Letter }
+Print is Json
 
 pub fn Print.capital(self) -> u8 {
   claim result == "ABCDEFGHIJKLMNOPQRSTUVWXYZ"[@letter - 'a']
@@ -40,6 +42,7 @@ pub fn Print.name(self) -> Text { "{Char(@capital())}" }
 
 // A word on the page, with one letter in each square from `start` on.
 pub data Word { start: Int, text: Text }
+Word is Json
 
 // A word that's too long for the rest of its line moves whole to the next.
 pub fn place(text: Str, from: Int) -> Word {

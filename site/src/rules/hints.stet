@@ -11,13 +11,31 @@ pub table Answer | remark: Str {
   no_cheese      | "The cheese is gone, and the mouse doesn’t work for free."
 }
 
-pub type Mouse { pub readonly cheeses: Int = 3, paid_line: Int? = none }
+const first_cheeses = 3
+
+pub type Mouse { pub readonly cheeses: Int = first_cheeses, pub readonly paid_line: Int? = none }
   claim @cheeses >= 0
 
 pub fn Mouse.new() -> Mouse {
   claim result.cheeses == 3 and result.paid_line is none
 
   Mouse {}
+}
+
+// The mouse beside a page that was kept. Gives none if no hints on that page could have left it so.
+pub fn Mouse.after(page: Manuscript, cheeses: Int, paid_line: Int?) -> Mouse? {
+  claim if result is some(mouse) { mouse.cheeses == cheeses and mouse.paid_line == paid_line }
+  claim if result is some(mouse) {
+    mouse.cheeses <= 3 and (mouse.cheeses == 3) == (mouse.paid_line is none)
+  }
+
+  line = paid_line else return if cheeses == first_cheeses { Mouse() } else { none }
+  if not 0 <= cheeses < first_cheeses or not 0 <= line <= line_of(page.quill) { return none }
+
+  // Each piece was spent on a line that has a print, and the last on this one.
+  printed = Set.of(page.prints.map(print => line_of(print.square)).filter(other => other <= line))
+  if not printed.has(line) or printed.size < first_cheeses - cheeses { return none }
+  Mouse { cheeses, paid_line }
 }
 
 // A hint replaces the word being typed, which may be what the player is stuck on.

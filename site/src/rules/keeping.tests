@@ -1,0 +1,86 @@
+import random
+import ./cat { Cat }
+import ./helpers { careless_move, plan_from, press }
+import ./moves
+
+test "every page that can be played comes back as it was" (folio: Folio, seed: u16) {
+  set_time_limit(120s)
+  var tabby = Cat(folio, seed), page = Manuscript(), mouse = Mouse(), rng = random.new(seed)
+  while not page.is_full() {
+    for _ in 0..rng.below(6) { _ = tabby.advance(edit page, 0.25) }
+    _ = moves.apply(careless_move(page, edit rng), edit page, edit mouse) catch _ {}
+    tabby.notice_writing(page)
+    if rng.below(10) > 0 and not page.is_full() { continue }
+    desk = Desk { folio, page, mouse }
+    expect restore(json.decode<Kept>(json.encode(keep(desk)))) == desk
+  }
+}
+
+// It has a capital, a print that's waiting on line 2, and a hint for each.
+fn sample() -> Kept {
+  var page = Manuscript(), mouse = Mouse()
+  expect page.stamp(Print { square: 5, letter: 'a' }, plan_from(0, "the cat"))
+  expect page.stamp(Print { square: 24, letter: 't' }, plan_from(18, "the cat"))
+  expect mouse.ask(edit page) == :whispered
+  press(edit page, "the cat/")
+  expect mouse.ask(edit page) == :whispered
+  press(edit page, "so sa")
+  keep(Desk { folio: :lauds, page, mouse })
+}
+
+test "a page that the rules don't allow is refused" {
+  text = json.encode(sample())
+  expect restore(json.decode<Kept>(text)) is not none
+  (from, to) = each(
+    // A word is unlisted, empty, against another, too far on, split, or after an empty line.
+    (`"cat"`, `"zzz"`),
+    (`"cat"`, `""`),
+    (`"start":4`, `"start":3`),
+    (`"start":4`, `"start":5`),
+    (`"start":4`, `"start":16`),
+    (`"start":18`, `"start":36`),
+    (`"start":0`, `"start":-1`),
+    // The quill is in the writing, adrift, or off the page.
+    (`"quill":21`, `"quill":19`),
+    (`"quill":21`, `"quill":22`),
+    (`"quill":21`, `"quill":54`),
+    (`"quill":21`, `"quill":9223372036854775807`),
+    // No keys could have typed these.
+    (`"sa"`, `"Sa"`),
+    (`"sa"`, `"sé"`),
+    (`"sa"`, `"abcdefghijklmnopqrs"`),
+    // A print is on another, off the page, too near the start, not this cat's, or can't be saved.
+    (`"square":24`, `"square":5`),
+    (`"square":24`, `"square":126`),
+    (`"square":24`, `"square":-9223372036854775808`),
+    (`"square":5`, `"square":0`),
+    (`"letter":116`, `"letter":113`),
+    (
+      `"prints":[`,
+      `"prints":[{"square":3,"letter":97},{"square":4,"letter":97},{"square":6,"letter":97},`,
+    ),
+    // The cheese doesn't add up, or was spent on a line that hasn't been reached.
+    (`"cheeses":1`, `"cheeses":0`),
+    (`"cheeses":1`, `"cheeses":-1`),
+    (`"cheeses":1`, `"cheeses":3`),
+    (`,"paid_line":1`, ""),
+    (`"paid_line":1`, `"paid_line":2`),
+  )
+  expect text.contains(from)
+  expect restore(json.decode<Kept>(text.replace(from, to))) is none
+}
+
+test "nothing that's stored makes the game panic" (stored: Kept) {
+  // Most of these are refused at once, so each part is also tried in a page that's sound.
+  sound = sample()
+  for kept in [
+    stored,
+    Kept { ..sound, written: sound.written + stored.written },
+    Kept { ..sound, prints: sound.prints + stored.prints },
+    Kept { ..sound, quill: stored.quill },
+    Kept { ..sound, typed: stored.typed },
+    Kept { ..sound, cheeses: stored.cheeses, paid_line: stored.paid_line },
+  ] {
+    if restore(kept) is some(desk) { expect keep(desk) == kept }
+  }
+}

@@ -1,4 +1,4 @@
-import test_tabs { css, open_blank_tab }
+import test_tabs { BoundingBox, BrowserTab, css, open_blank_tab, wait }
 import ./player { screens, text_of }
 
 with test_tabs
@@ -57,4 +57,28 @@ test "every touch screen can show the whole page and all of its keys at once" {
     // Shrinking them out of use doesn't count.
     expect page.width >= 280.0 and tab.bounding_box("Letter q").width >= 24.0
   }
+}
+
+fn open_touch_screen() -> BrowserTab {
+  tab = open_blank_tab()
+  tab.add_touch_screen()
+  tab.visit("/")
+  tab.set_frame_rate(4)
+  tab
+}
+
+fn is_in_view(box: BoundingBox, width: Int, height: Int) -> Bool {
+  box.x >= 0.0
+    and box.x + box.width <= F64(width)
+    and box.y >= 0.0
+    and box.y + box.height <= F64(height)
+}
+
+test "a phone shows the mouse's button and its hint together" {
+  tab = open_touch_screen()
+  tab.resize(390, 700)
+  wait(5s)
+  expect is_in_view(tab.bounding_box("Ask the mouse (3 left)"), 390, 700)
+  tab.tap("Ask the mouse (3 left)")
+  expect text_of(tab, "#whisper") != "" and is_in_view(tab.bounding_box(css("canvas")), 390, 700)
 }

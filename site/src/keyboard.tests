@@ -82,3 +82,23 @@ test "a phone shows the mouse's button and its hint together" {
   tab.tap("Ask the mouse (3 left)")
   expect text_of(tab, "#whisper") != "" and is_in_view(tab.bounding_box(css("canvas")), 390, 700)
 }
+
+test "every touch screen shows the page, each key and the mouse's button without scrolling" {
+  set_time_limit(300s)
+  tab = open_touch_screen()
+  wait(5s)
+  tab.tap("Ask the mouse (3 left)")
+  ask = "Ask the mouse (2 left)"
+  for (width, height) in screens {
+    tab.resize(width, height)
+    tab.reload()
+    for _ in ["before a tap", "after it"] {
+      (page, button) = (tab.bounding_box(css("canvas")), tab.bounding_box(ask))
+      keys = tab.bounding_boxes(css(".keyboard button"))
+      expect keys.size >= 29 and button.width >= 44.0 and button.height >= 36.0
+      expect (keys + [page, button]).all(box => is_in_view(box, width, height))
+      expect not button.overlaps(page) and not tab.overflows_horizontally(css(".keyboard button"))
+      tab.tap(ask)
+    }
+  }
+}

@@ -7,7 +7,7 @@ import ./rules/planner
 
 // The windows of some phones and tablets, upright and on their sides.
 pub const screens: List<(Int, Int)> = [
-  (320, 568), (360, 600), (390, 660), (600, 600), (700, 720), (820, 1100),
+  (320, 568), (360, 600), (390, 660), (390, 700), (600, 600), (700, 720), (820, 1100),
   (568, 300), (667, 330), (800, 360), (932, 400), (880, 680), (960, 540), (1024, 690), (1180, 740),
   (1366, 940),
 ]

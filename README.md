@@ -98,7 +98,8 @@ too. So these are **only tested**:
   game panic. Coming back after a crash is simulated, and was tried by hand by killing Chromium.
 - The suggestions count every word that they should, as compared with a slow model.
 - The remarks, the saved results, the keys, the question before a fresh page, and the text that the
-  page shows. The layout is tried on fifteen sizes of touch screen, upright and on their sides.
+  page shows. On sixteen sizes of touch screen, upright and on their sides, the page, its keys and
+  the mouse's button are all in view without scrolling.
 - That a careless scribe meets no panic or hang, over whole pages of random moves.
 - The canvas, by reading back its pixels. All 26 small letters, all 26 on a paw, a few gilded
   capitals and a hint are matched with the tracings in site/src/alphabet.txt. The numbers in empty

@@ -94,11 +94,6 @@ dialog {
   #desk > header,
   aside { padding-inline: 0.5rem }
 
-  #desk > header > nav {
-    order: 1;
-    width: 100%;
-  }
-
   h1 { font-size: 1.4rem }
 
   /* There's room for two lines, so that the keys don't move under a finger. */
@@ -109,27 +104,63 @@ dialog {
   }
 }
 
-/* Where there are keys on the screen, the page leaves room for them and for the remark. */
+/* Where there are keys on the screen, the page leaves room for them, the remark and the header. */
 @media (width <= 56rem) or (pointer: coarse) {
+  #desk > header {
+    flex-wrap: nowrap;
+    column-gap: 0.5rem;
+  }
+
+  #desk > header > nav { flex: 0 1 24rem }
+
   canvas {
     max-width: max(17.5rem, (100svh - 20rem) * 10 / 7);
     margin-inline: auto;
   }
+
+  /* The mouse's button is among the keys. */
+  aside > button { display: none }
+}
+
+/* On a phone that's upright, the folios take a row of their own. */
+@media (width < 35rem) {
+  #desk > header { flex-wrap: wrap }
+
+  #desk > header > nav {
+    order: 1;
+    flex: 100%;
+  }
+
+  canvas { max-width: max(17.5rem, (100svh - 22.5rem) * 10 / 7) }
 }
 
 /* On a phone that's on its side, that room is beside the page. */
 @media ((width <= 56rem) or (pointer: coarse)) and (width >= 35rem) and (height <= 36rem) {
-  #desk { grid-template-columns: minmax(0, 1fr) }
+  #desk {
+    grid-template-columns: minmax(0, 1fr);
+    row-gap: 0.1rem;
+    padding-top: 0.1rem;
+  }
+
+  h1 {
+    font-size: 1.15rem;
+    line-height: 1;
+  }
+
+  #remark {
+    margin: 0;
+    line-height: 1.1;
+  }
 
   .sheet {
     display: grid;
     grid-template-columns: minmax(0, 3fr) minmax(17.5rem, 2fr);
-    grid-template-rows: minmax(4.5rem, 1fr) auto;
+    grid-template-rows: minmax(3.3rem, 1fr) auto;
     align-items: center;
   }
 
   canvas {
     grid-row: span 2;
-    max-width: calc(100svh * 10 / 7);
+    max-width: max(17.5rem, (100svh - 3.25rem) * 10 / 7);
   }
 }

@@ -33,16 +33,29 @@ kbd {
 }
 
 @media (width > 56rem) and (not (pointer: coarse)) {
-  .letters { display: none }
+  .letters,
+  .ask { display: none }
 }
 
 @media (width <= 56rem) or (pointer: coarse) {
   kbd { display: none }
 
+  /* A label takes two lines where it has to, so that the mouse needs no row of its own. */
   .commands button {
-    flex: 1;
-    padding-inline: 0.3rem;
+    flex: 1 1 3.5rem;
+    height: 2.75rem;
+    padding: 0 0.2rem;
+    font-size: 0.95rem;
+    line-height: 1.1;
+    white-space: normal;
   }
 
-  .commands button:nth-child(2) { flex: 1.6 }
+  .commands button:nth-child(1) { flex-basis: 2.75rem }
+
+  .commands button:nth-child(2) { flex-grow: 3 }
+
+  .commands .ask {
+    flex: 1 0 6.2rem;
+    color: var(--gold);
+  }
 }

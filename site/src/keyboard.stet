@@ -24,6 +24,10 @@ pub view Keyboard() {
       <button aria-label="End the line" on.click={game.play(:line_break)}>
         <kbd>"Enter"</kbd>"End the line"
       </button>
+      // Beside a real keyboard, the style sheet shows the button that's under the score instead.
+      <button class="ask" on.click={game.play(:ask_mouse)}>
+        "Ask the mouse ({game.mouse.cheeses} left)"
+      </button>
     </div>
   </div>
 }

@@ -1,7 +1,7 @@
 // What a player would read on the canvas.
 import test_tabs { BrowserTab, css, wait }
 import ./player { open_game, open_with_prints, play_good_word, type_keys, waiting_prints }
-import ./reader { Hand, Reader }
+import ./reader { Hand, Mark, Reader, contrast }
 import ./rules/grid { Print }
 import ./rules/helpers { page_after }
 
@@ -105,4 +105,19 @@ test "the empty squares up to the next print are numbered from the start of the 
   type_keys(tab, "<<<<< bcde")
   wait(500ms)
   expect [8, 9, 10, 11, 13].map(square => reader.digits(1, square)) == [1, 1, 1, 1, 0]
+}
+
+// Figures are about two thirds as tall as the size of their type.
+fn type_size(tab: BrowserTab, mark: Mark) -> F64 {
+  1.5 * mark.height * tab.bounding_box(css("canvas")).width / 1000.0
+}
+
+test "on a phone, the numbers are dark, and at least ten pixels in size" {
+  set_time_limit(120s)
+  tab = open_with_prints()
+  tab.resize(390, 700)
+  wait(500ms)
+  mark = Reader(tab).mark(1, 3)
+  expect type_size(tab, mark) >= 10.0
+  expect contrast(mark.darkest, Reader(tab).color(1, 3, -20.0, -20.0)) >= 4.5
 }

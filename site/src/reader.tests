@@ -104,7 +104,41 @@ pub fn Reader.digits(self, line: Int, square: Int) -> Int {
   0
 }
 
-fn difference(seen: TestColor, color: Int) -> Int {
+// What's darker than the ruling in a square, or just outside it. Lengths are in the picture's units.
+pub data Mark { height: F64, reach: F64, darkest: TestColor }
+
+pub fn Reader.mark(self, line: Int, square: Int) -> Mark {
+  var rows = List<F64>(), reach = 0.0, darkest = TestColor { r: 255, g: 255, b: 255 }
+  for row in -16..=16 {
+    for column in -16..=16 {
+      (x, y) = (1.5 * F64(column), 1.5 * F64(row))
+      seen = @color(line, square, x, y)
+      if luminance(seen) < luminance(darkest) { darkest = seen }
+      if luminance(seen) > 0.35 { continue }
+      rows.push(y)
+      reach = max(reach, max(x.abs(), y.abs()))
+    }
+  }
+
+  height = if rows.is_empty() { 0.0 } else { rows[rows.size - 1] - rows[0] + 1.5 }
+  Mark { height, reach, darkest }
+}
+
+// These two are as the Web Content Accessibility Guidelines define them.
+pub fn contrast(dark: TestColor, light: TestColor) -> F64 {
+  (luminance(light) + 0.05) / (luminance(dark) + 0.05)
+}
+
+fn luminance(color: TestColor) -> F64 {
+  0.2126 * linear(color.r) + 0.7152 * linear(color.g) + 0.0722 * linear(color.b)
+}
+
+fn linear(channel: Int) -> F64 {
+  share = F64(channel) / 255.0
+  if share <= 0.04045 { share / 12.92 } else { ((share + 0.055) / 1.055).pow(2.4) }
+}
+
+pub fn difference(seen: TestColor, color: Int) -> Int {
   (red, green, blue) = (color >> 16, (color >> 8) & 255, color & 255)
   (seen.r - red).abs() + (seen.g - green).abs() + (seen.b - blue).abs()
 }

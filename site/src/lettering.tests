@@ -1,7 +1,7 @@
 // What a player would read on the canvas.
-import test_tabs { BrowserTab, css, wait }
-import ./player { open_game, open_with_prints, play_good_word, type_keys, waiting_prints }
-import ./reader { Hand, Mark, Reader, contrast }
+import test_tabs { BrowserTab, css, open_blank_tab, wait }
+import ./player { open_game, open_with_prints, play_good_word, screens, type_keys, waiting_prints }
+import ./reader { Hand, Mark, Reader, contrast, difference }
 import ./rules/grid { Print }
 import ./rules/helpers { page_after }
 
@@ -120,4 +120,23 @@ test "on a phone, the numbers are dark, and at least ten pixels in size" {
   mark = Reader(tab).mark(1, 3)
   expect type_size(tab, mark) >= 10.0
   expect contrast(mark.darkest, Reader(tab).color(1, 3, -20.0, -20.0)) >= 4.5
+}
+
+test "on every screen, a number is dark, large enough, inside its square and unlike any writing" {
+  set_time_limit(300s)
+  tab = open_blank_tab()
+  tab.add_touch_screen()
+  tab.visit("/")
+  tab.set_frame_rate(4)
+  wait(5s)
+  for (width, height) in screens {
+    tab.resize(width, height)
+    wait(500ms)
+
+    // This one has two digits, and a square reaches 23 units from its middle.
+    mark = Reader(tab).mark(1, 10)
+    expect type_size(tab, mark) >= 10.0 and 6.0 <= mark.reach <= 21.0
+    expect contrast(mark.darkest, Reader(tab).color(1, 10, -20.0, -20.0)) >= 4.5
+    expect Hand.all.all(hand => difference(mark.darkest, hand.color) >= 120)
+  }
 }

@@ -132,6 +132,7 @@ them, and no test hears whether turning them off silences them.
 - The cat comes back to its puddle, with all of its patience.
 - Each tab carries on with its own page, and the one that changed last is kept, even if the change
   was the cat's. If nothing can be stored, a line under the score says so.
+- The numbers in empty squares are brown italic type, and never smaller than 11 pixels.
 - The list has about 7,000 words of up to eight letters, so some real words are refused. To add
   one, put it in its alphabetical place in site/src/rules/words.txt. It hasn't been checked against
   a dictionary.

@@ -119,7 +119,11 @@ test "on a phone, the numbers are dark, and at least ten pixels in size" {
   wait(500ms)
   mark = Reader(tab).mark(1, 3)
   expect type_size(tab, mark) >= 10.0
-  expect contrast(mark.darkest, Reader(tab).color(1, 3, -20.0, -20.0)) >= 4.5
+
+  // The cursor shades the first square.
+  for square in [1, 3] {
+    expect contrast(mark.darkest, Reader(tab).color(1, square, -20.0, -20.0)) >= 4.5
+  }
 }
 
 test "on every screen, a number is dark, large enough, inside its square and unlike any writing" {

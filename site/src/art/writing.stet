@@ -32,12 +32,19 @@ pub fn draw_cursor(pen: Pen, page: Manuscript, time: F64) {
   pen.restore()
 }
 
-pub fn draw_count(pen: Pen, page: Manuscript) {
-  pen.font = "italic 17px Georgia, serif"
+// The numbers don't shrink with the page below this many pixels.
+const least_count_size = 11.0
+
+// `pixel` is how many of the picture's units a pixel covers.
+pub fn draw_count(pen: Pen, page: Manuscript, pixel: F64) {
+  size = max(17.0, least_count_size * pixel)
+  pen.font = "italic {size}px Georgia, serif"
   pen.text_align = :center
-  pen.fill_style = "rgb(120 80 45 / 0.6)"
+  pen.fill_style = "rgb(108 74 40)"
   for count in counting.counts(page) {
     center = center_of(count.square)
-    pen.fill_text("{count.length}", center.x, center.y + 6.0)
+
+    // On the smallest pages, two digits are squeezed to stay clear of the next square's.
+    pen.fill_text("{count.length}", center.x, center.y + 0.35 * size, 0.75 * square_size)
   }
 }

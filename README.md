@@ -102,9 +102,10 @@ too. So these are **only tested**:
   the mouse's button are all in view without scrolling.
 - That a careless scribe meets no panic or hang, over whole pages of random moves.
 - The canvas, by reading back its pixels. All 26 small letters, all 26 on a paw, a few gilded
-  capitals and a hint are matched with the tracings in site/src/alphabet.txt. The numbers in empty
-  squares are only told apart by how many digits they have. A blot, the cursor, a flower, the cheese
-  and the cat are each found by a pixel or a few.
+  capitals and a hint are matched with the tracings in site/src/alphabet.txt. So are the numbers 1
+  to 11, with those in numerals.txt. They were traced in Liberation Serif, and a machine that has
+  Georgia may misread them. Their size and darkness are measured on each touch screen. A blot, the
+  cursor, a flower, the cheese and the cat are each found by a pixel or a few.
 
 Those tracings, the heading and the ornaments were only checked by eye. Of the saved picture, only
 its name and that it's a PNG are tested. The sounds are played in tests, but nobody has listened to

@@ -144,3 +144,18 @@ test "on every screen, a number is dark, large enough, inside its square and unl
     expect Hand.all.all(hand => difference(mark.darkest, hand.color) >= 120)
   }
 }
+
+test "the eleven squares before a print show 1 to 11, in order" {
+  set_time_limit(180s)
+  tab = open_game()
+  kept = """
+    \{"changed_at": "2027-01-01T00:00:00Z", "page": \{"folio": "lauds", "written": [], "quill": 0,
+    "typed": "", "prints": [\{"square": 11, "letter": 108}], "cheeses": 3}}
+    """
+  tab.store(:unsent, "cat-helps-write.page", kept)
+  tab.reload()
+  tab.resize(1280, 800, pixel_ratio: 2.0)
+  wait(500ms)
+  expect waiting_prints(tab) == [Print { square: 11, letter: 'l' }]
+  for square in 1..=11 { expect Reader(tab).number(1, square) == "{square}" }
+}

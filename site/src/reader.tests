@@ -1,5 +1,5 @@
-// Reads letters off the canvas, by comparing its pixels with the tracings in alphabet.txt. It uses
-// none of the code that draws them, so it doesn't share that code's mistakes.
+// Reads the canvas, by comparing its pixels with the tracings in alphabet.txt and numerals.txt. It
+// uses none of the code that draws them, so it doesn't share that code's mistakes.
 import test_tabs { BrowserTab, TestColor, css }
 
 // The ways that a letter is drawn. `drop` is how far it sits below the middle of its square. A
@@ -17,11 +17,12 @@ pub table Hand | color: Int | slack: Int | size: F64 | drop: F64 | strays: Int {
 // The tracings were taken from the canvas, and checked by eye. If you reshape a letter, a failing
 // test prints its new one.
 const alphabet: Str = embed "alphabet.txt"
+const numerals: Str = embed "numerals.txt"
 
 // Each band of the file has a line of letters, above their tracings.
-fn known_tracings() -> List<(Text, Text)> {
+fn known_tracings(file: Str) -> List<(Text, Text)> {
   var known = List<(Text, Text)>()
-  for band in alphabet.split_text("\n\n") {
+  for band in file.split_text("\n\n") {
     rows = band.lines().map(row => row.words().list())
     for i, letter in rows[0] {
       known.push((letter, rows[1..].map(row => row[i]).join("\n") + "\n"))
@@ -52,11 +53,14 @@ pub fn Reader.text(self, hand: Hand, line: Int, first: Int, last: Int) -> Text {
 
 // A shape that's like no letter is given as its tracing.
 pub fn Reader.letter(self, hand: Hand, line: Int, square: Int) -> Text {
-  seen = @tracing(hand, line, square)
+  likest(@tracing(hand, line, square), alphabet, hand.strays)
+}
+
+fn likest(seen: Str, file: Str, strays: Int) -> Text {
   if not seen.has('#') { return " " }
-  likenesses = known_tracings().map(((letter, known)) => (mismatches(seen, known), letter))
-  (count, letter) = likenesses.min() else panic("alphabet.txt is empty")
-  if count <= hand.strays { letter } else { "\n{seen}" }
+  likenesses = known_tracings(file).map(((name, known)) => (mismatches(seen, known), name))
+  (count, name) = likenesses.min() else panic("there are no tracings")
+  if count <= strays { name } else { "\n{seen}" }
 }
 
 fn mismatches(seen: Str, known: Str) -> Int {
@@ -102,6 +106,39 @@ pub fn Reader.digits(self, line: Int, square: Int) -> Int {
   }
 
   0
+}
+
+// Reads a number in a large window. Its ink is stretched to fill a tracing of 10 by 10 points, so
+// that the machine's font matters less.
+pub fn Reader.number(self, line: Int, square: Int) -> Text {
+  var ink = List<(Int, Int)>()
+  for y in -12..=14 {
+    for x in -15..=15 {
+      seen = @color(line, square, 0.75 * F64(x), 0.75 * F64(y))
+      if luminance(seen) < 0.35 { ink.push((x, y)) }
+    }
+  }
+
+  if ink.is_empty() { return " " }
+  (columns, rows) = (stretched(ink.map(point => point.0)), stretched(ink.map(point => point.1)))
+  var marks = ""
+  for (top, bottom) in rows {
+    for (left, right) in columns {
+      is_inked = ink.any(((x, y)) => left <= x <= right and top <= y <= bottom)
+      marks.push(if is_inked { '#' } else { '.' })
+    }
+
+    marks.push('\n')
+  }
+
+  likest(marks, numerals, 30)
+}
+
+// Divides the span of these positions in ten, and gives the first and last of each part.
+fn stretched(positions: [Int]) -> List<(Int, Int)> {
+  (first, last) = (positions.min() else 0, positions.max() else 0)
+  span = last - first + 1
+  List.filled_by(10, i => (first + i * span / 10, first + ((i + 1) * span - 1) / 10))
 }
 
 // What's darker than the ruling in a square, or just outside it. Lengths are in the picture's units.

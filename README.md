@@ -108,8 +108,8 @@ too. So these are **only tested**:
   cursor, a flower, the cheese and the cat are each found by a pixel or a few.
 
 Those tracings, the heading and the ornaments were only checked by eye. Of the saved picture, only
-its name and that it's a PNG are tested. The sounds are played in tests, but nobody has listened to
-them, and no test hears whether turning them off silences them.
+its name and that it's a PNG are tested. A test counts the notes that are sent to the speaker, with
+the sound on and off, but nobody has listened to them.
 
 ## Where the brief was silent
 

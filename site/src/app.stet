@@ -14,6 +14,8 @@ import ./sound
 import ./transcript { Transcript }
 import ./word_list { WordList }
 
+with sound.Speaker = sound.BrowserSpeaker {}
+
 view Page() {
   <main id="desk" class="dark" tabindex="-1" autofocus on.keydown={press(event)}>
     <header>

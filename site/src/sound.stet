@@ -31,9 +31,27 @@ pub fn chime(count: Int, delay: F64) {
   note(:sine, pitch * 3.0, pitch * 3.0, seconds: 0.5, loudness: 0.03, delay: delay)
 }
 
-// The pitch slides between `from` and `to` as the note dies away.
 fn note(shape: OscillatorType, from: F64, to: F64, seconds: F64, loudness: F64, delay: F64 = 0.0) {
   if not @is_on { return }
+  Speaker.play(Note { shape, from, to, seconds, loudness, delay })
+}
+
+// The pitch slides between `from` and `to` as the note dies away.
+pub data Note { shape: OscillatorType, from: F64, to: F64, seconds: F64, loudness: F64, delay: F64 }
+
+// This is a port so that a test can listen.
+pub port Speaker {
+  play(note: Note)
+}
+
+pub data BrowserSpeaker {}
+
+pub BrowserSpeaker is Speaker {
+  fn play(self, played: Note) { sound_out(played) }
+}
+
+fn sound_out(played: Note) {
+  Note { shape, from, to, seconds, loudness, delay } = played
   context = @audio else return
   start = context.current_time + delay
   tone = OscillatorNode(context, type: shape)

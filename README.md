@@ -107,9 +107,9 @@ too. So these are **only tested**:
   Georgia may misread them. Their size and darkness are measured on each touch screen. A blot, the
   cursor, a flower, the cheese and the cat are each found by a pixel or a few.
 
-Those tracings, the heading and the ornaments were only checked by eye. Of the saved picture, only
-its name and that it's a PNG are tested. A test counts the notes that are sent to the speaker, with
-the sound on and off, but nobody has listened to them.
+Those tracings, the heading and the ornaments were only checked by eye. The saved picture is decoded,
+and its letters, a capital and a blot are read in the same way. A test counts the notes that are
+sent to the speaker, with the sound on and off, but nobody has listened to them.
 
 ## Where the brief was silent
 

@@ -1,5 +1,6 @@
 // What a player would read on the canvas.
-import test_tabs { BrowserTab, css, open_blank_tab, wait }
+import test_tabs { BrowserTab, TestColor, becomes_true, css, open_blank_tab, wait }
+import ./picture { Picture }
 import ./player { open_game, open_with_prints, play_good_word, screens, type_keys, waiting_prints }
 import ./reader { Hand, Mark, Reader, contrast, difference }
 import ./rules/grid { Print }
@@ -158,4 +159,29 @@ test "the eleven squares before a print show 1 to 11, in order" {
   wait(500ms)
   expect waiting_prints(tab) == [Print { square: 11, letter: 'l' }]
   for square in 1..=11 { expect Reader(tab).number(1, square) == "{square}" }
+}
+
+test "the saved picture shows the finished page, with its capital and its blot" {
+  set_time_limit(180s)
+  tab = open_with_prints()
+  type_keys(tab, "the cat/quick/brown fox/jumps/over a/lazy/dog/")
+  wait(2s)
+
+  // One that has just come back has to be ready too.
+  if each(false, true) {
+    tab.reload()
+    wait(500ms)
+  }
+
+  tab.click("Save a picture")
+  expect becomes_true(5s, () => tab.downloads().size == 1)
+  saved = Picture(tab.downloads()[0].body)
+  expect (saved.width, saved.height) == (1000, 700)
+  reader = Reader.of_saved(saved)
+  expect reader.text(:inked, 1, 1, 5) == "the c" and reader.text(:inked, 1, 7, 8) == "t "
+  expect reader.letter(:gilded, 1, 6) == "A"
+  expect reader.color(1, 12, 0.0, 0.0) == TestColor { r: 0x4a, g: 0x36, b: 0x29, a: 255 }
+  for i, line in ["quick", "brown fox", "jumps", "over a", "lazy", "dog"] {
+    expect reader.text(:inked, i + 2, 1, 18) == line.pad_end(18)
+  }
 }

@@ -1,6 +1,7 @@
 // Reads the canvas, by comparing its pixels with the tracings in alphabet.txt and numerals.txt. It
 // uses none of the code that draws them, so it doesn't share that code's mistakes.
 import test_tabs { BrowserTab, TestColor, css }
+import ./picture { Picture }
 
 // The ways that a letter is drawn. `drop` is how far it sits below the middle of its square. A
 // pixel is part of it if its channels differ from `color` by less than `slack` in all. It may
@@ -32,17 +33,28 @@ fn known_tracings(file: Str) -> List<(Text, Text)> {
   known
 }
 
-pub type Reader { tab: BrowserTab, scale: F64 }
+type Source = canvas(BrowserTab) | saved(Picture)
+
+pub type Reader { source: Source, scale: F64 }
 
 pub fn Reader.new(tab: BrowserTab) -> Reader {
-  Reader { tab, scale: tab.bounding_box(css("canvas")).width / 1000.0 }
+  Reader { source: :canvas(tab), scale: tab.bounding_box(css("canvas")).width / 1000.0 }
+}
+
+pub fn Reader.of_saved(take saved: Picture) -> Reader {
+  Reader { scale: F64(saved.width) / 1000.0, source: :saved(saved) }
 }
 
 // The color this far from the middle of a square. Lines and squares are counted from 1.
 pub fn Reader.color(self, line: Int, square: Int, x: F64, y: F64) -> TestColor {
-  (across, down) = (F64(63 + 46 * square) + x, F64(81 + 60 * line) + y)
-  @tab.color_at(css("canvas"), across * @scale, down * @scale)
+  (across, down) = ((F64(63 + 46 * square) + x) * @scale, (F64(81 + 60 * line) + y) * @scale)
+  match @source {
+    :canvas(tab) => tab.color_at(css("canvas"), across, down)
+    :saved(saved) => saved.color_at(whole(across), whole(down))
+  }
 }
+
+fn whole(position: F64) -> Int { position.floor().to_int() else panic("that's off the picture") }
 
 // What the hand has written in these squares, with a space for each that it has left empty.
 pub fn Reader.text(self, hand: Hand, line: Int, first: Int, last: Int) -> Text {

@@ -73,8 +73,8 @@ Coming back:
 
 - Whatever is stored, the page that opens keeps the rules of writing, since it's written afresh by
   the same moves. It has no more than three pieces of cheese.
-- A kept page either comes back with the same folio, words, typing, prints, cheese and paid line, and
-  so the same score, or is refused. That's **checked on every call**.
+- A kept page either comes back with the same folio, words, typing, prints, cheese and paid line,
+  and so the same score, or is refused. That's **checked on every call**.
 
 The proofs stop in these places:
 
@@ -94,8 +94,8 @@ too. So these are **only tested**:
   prints for three stars. One who skips lines before the cat's first print may not.
 - The cat's pace and patience, that it never hurries for a slow writer, and that it waits behind a
   dialog.
-- A page that was really played is never refused, a damaged or forged one is, and none makes the
-  game panic. Coming back after a crash is simulated, and was tried by hand by killing Chromium.
+- A page that was really played is never refused, and nothing that's stored makes the game panic.
+  Coming back after a crash is simulated, and was tried by hand by killing Chromium.
 - The suggestions count every word that they should, as compared with a slow model.
 - The remarks, the saved results, the keys, the question before a fresh page, and the text that the
   page shows. On sixteen sizes of touch screen, upright and on their sides, the page, its keys and
@@ -107,9 +107,9 @@ too. So these are **only tested**:
   Georgia may misread them. Their size and darkness are measured on each touch screen. A blot, the
   cursor, a flower, the cheese and the cat are each found by a pixel or a few.
 
-Those tracings, the heading and the ornaments were only checked by eye. The saved picture is decoded,
-and its letters, a capital and a blot are read in the same way. A test counts the notes that are
-sent to the speaker, with the sound on and off, but nobody has listened to them.
+Those tracings, the heading and the ornaments were only checked by eye. The saved picture is
+decoded, and its letters, a capital and a blot are read in the same way. A test counts the notes
+that are sent to the speaker, with the sound on and off, but nobody has listened to them.
 
 ## Where the brief was silent
 
@@ -128,8 +128,8 @@ sent to the speaker, with the sound on and off, but nobody has listened to them.
 - The cat moves eight times as fast while the inked words are ahead of two keys a second. A scribe
   who stops to think can save up a line's worth of keys, and type them at any speed.
 - A kept page is refused if a word, the quill or the cheese is where no moves could have left it, or
-  if a print isn't one of its folio's letters, or couldn't have been saved. A fresh Lauds then opens.
-  So taking a word off the list can cost someone their kept page.
+  if a print isn't one of its folio's letters, or couldn't have been saved. A fresh Lauds then
+  opens. So taking a word off the list can cost someone their kept page.
 - The cat comes back to its puddle, with all of its patience.
 - Each tab carries on with its own page, and the one that changed last is kept, even if the change
   was the cat's. If nothing can be stored, a line under the score says so.
@@ -142,7 +142,8 @@ sent to the speaker, with the sound on and off, but nobody has listened to them.
 
 site/src/rules has the game, with no vars or views. site/src/art draws it, including the
 handwriting, so there are no fonts or images to load. In site/src, game.stet has the state,
-drawer.stet stores it, and most of the other files are views. transcript.stet describes the canvas for a screen reader.
+drawer.stet stores it, and most of the other files are views. transcript.stet describes the canvas
+for a screen reader.
 
 The page uses Stet's look, icons and dialogs. It leaves out widgets/combobox, since words are typed
 on the canvas and not in a field, and Enter has to end the line. It leaves out widgets/shortcuts,

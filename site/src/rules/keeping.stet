@@ -36,7 +36,7 @@ pub fn keep(desk: Desk) -> Kept {
 
 // Gives none if the rules don't allow such a page.
 pub fn restore(kept: Kept) -> Desk? {
-  claim if result is some(desk) { keep(desk) == kept }
+  claim if result is some(desk) { keep(desk) == kept and desk.mouse.cheeses <= 3 }
 
   // The prints can all go on first. The words that were before one on its line, followed by the
   // plan that made it fair, are a plan for that line of a blank page.

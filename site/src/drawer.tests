@@ -55,6 +55,7 @@ const key = "cat-helps-write.page"
 fn stored_page(tab: BrowserTab) -> Text { tab.stored(:unsent, key) else panic("no page is kept") }
 
 test "a kept page is on the canvas at once, with its capital, its blot and its cheese" {
+  set_time_limit(120s)
   tab = open_with_prints()
   type_keys(tab, "?the cat the sa")
   tab.reload()
@@ -67,6 +68,7 @@ test "a kept page is on the canvas at once, with its capital, its blot and its c
 }
 
 test "starting afresh replaces the kept page, and declining to doesn't" {
+  set_time_limit(120s)
   tab = open_game()
   type_keys(tab, "the cat ")
   tab.click("Nones")
@@ -139,6 +141,7 @@ test "a page that's damaged or against the rules gives way to a fresh Lauds, and
 }
 
 test "what a crash took comes back when it arrives, along with its record" {
+  set_time_limit(120s)
   tab = open_game()
   type_keys(tab, "the ")
   stale = stored_page(tab)

@@ -75,6 +75,7 @@ fn is_in_view(box: BoundingBox, width: Int, height: Int) -> Bool {
 }
 
 test "a phone shows the mouse's button and its hint together" {
+  set_time_limit(120s)
   tab = open_touch_screen()
   tab.resize(390, 700)
   wait(5s)

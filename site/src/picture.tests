@@ -14,8 +14,12 @@ pub fn Picture.new(png: [u8]) -> Picture {
     at += size + 12
   }
 
-  var picture =
-    Picture { width: number_at(png, 16), height: number_at(png, 20), bytes: inflate(packed[2..]) }
+  var picture = Picture {
+    width: number_at(png, 16),
+    height: number_at(png, 20),
+    bytes: inflate(packed[2..]),
+  }
+
   picture.unfilter()
   picture
 }
@@ -91,7 +95,10 @@ table fixed_length(symbol: Int) -> Int {
 
 // A block's codes, for its bytes and lengths, and for its distances.
 fn Bits.codes(edit self, is_fixed: Bool) -> (Code, Code) {
-  if is_fixed { return (Code(List.filled_by(288, fixed_length)), Code(List.filled(30, 5))) }
+  if is_fixed {
+    return (Code(List.filled_by(288, fixed_length)), Code(List.filled(30, 5)))
+  }
+
   literals = @next(5) + 257
   distances = @next(5) + 1
   order = [16, 17, 18, 0, 8, 7, 9, 6, 10, 5, 11, 4, 12, 3, 13, 2, 14, 1, 15]

@@ -54,7 +54,9 @@ pub fn Reader.color(self, line: Int, square: Int, x: F64, y: F64) -> TestColor {
   }
 }
 
-fn whole(position: F64) -> Int { position.floor().to_int() else panic("that's off the picture") }
+fn whole(position: F64) -> Int {
+  position.floor().to_int() else panic("that's off the picture")
+}
 
 // What the hand has written in these squares, with a space for each that it has left empty.
 pub fn Reader.text(self, hand: Hand, line: Int, first: Int, last: Int) -> Text {
@@ -153,7 +155,8 @@ fn stretched(positions: [Int]) -> List<(Int, Int)> {
   List.filled_by(10, i => (first + i * span / 10, first + ((i + 1) * span - 1) / 10))
 }
 
-// What's darker than the ruling in a square, or just outside it. Lengths are in the picture's units.
+// What's darker than the ruling in a square, or just outside it. Lengths are in the picture's
+// units.
 pub data Mark { height: F64, reach: F64, darkest: TestColor }
 
 pub fn Reader.mark(self, line: Int, square: Int) -> Mark {

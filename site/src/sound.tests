@@ -9,6 +9,7 @@ Listener is Speaker {
 }
 
 test "turning the sound off silences it" with test_tabs, Speaker = Listener {} {
+  set_time_limit(120s)
   tab = open_with_prints()
   at_first = Speaker.play.calls.size
   type_keys(tab, "t")

@@ -45,7 +45,10 @@ pub fn draw_dry(pen: Pen, dry: DryInk) {
 // This part is drawn on every frame.
 pub fn draw_wet(pen: Pen) {
   writing.draw_cursor(pen, game.page, game.time)
-  if game.whisper.is_empty() { writing.draw_count(pen, game.page, layout.width / F64(pen.canvas.client_width)) }
+  if game.whisper.is_empty() {
+    writing.draw_count(pen, game.page, layout.width / F64(pen.canvas.client_width))
+  }
+
   for word in game.whisper { writing.draw_word(pen, paint.pencil, word) }
   draft_color = if game.is_misspelled { paint.vermilion } else { paint.wet_ink }
   writing.draw_word(pen, draft_color, game.page.draft())

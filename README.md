@@ -27,6 +27,26 @@ A finished page can be saved as a picture. The browser keeps your best results, 
 on, and the page that's on the desk, so you can leave and come back to it. Starting afresh replaces
 that page, and the folio buttons ask first if it's half written.
 
+## Commissions
+
+A commission is a folio with a message of seven listed words, one owed on each line. The
+**Commissions** button lists ten, two for each folio, and each keeps its own best result. There you
+can also type a message of your own and choose its folio. Spaces separate its words, and case is
+ignored, as are the marks .,;:!? at a word's end. No best result is kept for your own.
+
+- A line's word is **delivered** the first time that exactly that word is inked anywhere on that
+  line, even over a blot. It earns 20 extra points, never multiplied, and is drawn red and
+  underlined. Anywhere else it's an ordinary word. It's **missed** once the quill leaves the line
+  without it.
+- You're warned if inking a word would leave the owed one no room, unless it would also blot.
+- The cat has its folio's letters, pace and goal. While a line's word is owed, it only steps there
+  if the line can still be finished with that word and no blot.
+- The mouse's hint includes the owed word whenever that can be done without a blot, and stays until
+  the word and the prints are both done. Otherwise the mouse says that it left the word out. It
+  still only takes cheese for a line that has prints ahead.
+- Three stars also need all seven words. "Write it again" keeps the message, and so does leaving
+  and coming back.
+
 ## The rules, and how they're kept
 
 These are **proved**, by the claims in site/src/rules. Only manuscript.stet can change a page.

@@ -2,6 +2,7 @@ import random { Rng }
 import ./grid { Word }
 import ./lexicon
 import ./manuscript { Manuscript }
+import ./message { Message }
 import ./moves { Move }
 import ./planner
 
@@ -19,6 +20,12 @@ pub fn press(edit page: Manuscript, keys: Str) {
 
 pub fn page_after(keys: Str) -> Manuscript {
   var page = Manuscript()
+  press(edit page, keys)
+  page
+}
+
+pub fn commission_after(keys: Str, text: Str = "never leave the cream near the cat") -> Manuscript {
+  var page = Manuscript(message: Message.parse(text))
   press(edit page, keys)
   page
 }

@@ -4,6 +4,7 @@ import ./grid {
   Letter, Print, Word, column_of, columns, line_of, place, squares, start_of_next_line,
 }
 import ./lexicon
+import ./message { Message }
 
 // Why the quill wouldn't do as it was asked.
 pub type Refusal = no_room | no_word | unlisted | empty_line
@@ -17,6 +18,8 @@ pub type Manuscript {
   // The letters of the word being typed, which can still be taken back.
   pub readonly typed: Text = "",
   pub readonly prints: List<Print> = [],
+  // Only a commission has one.
+  pub readonly message: Message? = none,
 }
   claim 0 <= @quill <= squares
   claim every word in @written { 0 <= word.start and word.start + word.text.size <= @quill }
@@ -41,7 +44,8 @@ pub type Manuscript {
 // What any change to a page has to leave alone. Words and prints are only ever added, and only
 // where the quill hadn't yet been.
 pub spec fn carries_on(before: Manuscript, after: Manuscript) -> Bool {
-  after.quill >= before.quill
+  after.message == before.message
+    and after.quill >= before.quill
     and after.written.size >= before.written.size
     and after.prints.size >= before.prints.size
     and (every i, word in after.written {
@@ -76,10 +80,11 @@ spec fn can_follow(word: Word, start: Int) -> Bool {
     or (start == word.end() + 1 and start < start_of_next_line(word.start))
 }
 
-pub fn Manuscript.new() -> Manuscript {
+pub fn Manuscript.new(message: Message? = none) -> Manuscript {
   claim result.written.is_empty() and result.typed == "" and result.prints.is_empty()
+  claim result.message == message
 
-  Manuscript {}
+  Manuscript { message }
 }
 
 pub fn Manuscript.is_full(self) -> Bool { @quill == squares }

@@ -274,3 +274,30 @@ test "a careless scribe is only given prints that can be saved, and nothing pani
   tally = score.tally(page)
   expect tally.gilded + tally.blots == page.prints.size
 }
+
+// Gives the number of prints and the points, and a checksum of every print, hint and remark.
+fn careless_page(folio: Folio) -> (Int, Int, Int) {
+  var cat = Cat(folio, 7), page = Manuscript(), mouse = Mouse(), rng = random.new(7), seen = ""
+  while not page.is_full() {
+    for _ in 0..rng.below(6) { _ = cat.advance(edit page, 0.25) }
+    move = if rng.below(20) == 0 { moves.Move.ask_mouse } else { careless_move(page, edit rng) }
+    answer = moves.apply(move, edit page, edit mouse) catch _ { none }
+    cat.notice_writing(page)
+    seen.add(page.prints.map(print => "{print.name()}{print.square}").join(""))
+    seen.add(mouse.whisper(page).map(word => word.text).join(" "))
+    seen.add("{answer?.remark else remarks.advice(page)}")
+  }
+
+  var checksum = 0
+  for byte in seen.bytes { checksum = (checksum * 31 + byte) % 1_000_003 }
+  (page.prints.size, score.tally(page).points, checksum)
+}
+
+// These were recorded before there were commissions.
+test careless_page {
+  :lauds   => (17, 109, 470933)
+  :terce   => (21, 96, 526029)
+  :nones   => (22, 96, 808311)
+  :vespers => (27, 77, 14451)
+  :matins  => (34, 92, 976406)
+}

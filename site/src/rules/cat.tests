@@ -1,5 +1,5 @@
 import ./counting
-import ./helpers { careless_move, page_after, press, press_a_good_key }
+import ./helpers { careless_move, commission_after, page_after, press, press_a_good_key }
 import ./hints { Mouse }
 import ./lexicon
 import ./moves
@@ -86,6 +86,12 @@ test "the cat leaves a full page alone" {
   var cat = Cat(:matins, 1), page = page_after("a/a/a/a/a/a/a/")
   wait(edit cat, edit page, 10)
   expect page.prints.is_empty() and cat.activity == :resting
+}
+
+test "a line with no room for its word gets no more prints, however long the scribe waits" {
+  var cat = Cat(:lauds, each(0..10)), page = commission_after("the cat sleep ")
+  wait(edit cat, edit page, 100)
+  expect page.prints.size == 4 and page.prints.all(print => print.square >= 18)
 }
 
 fn play_steadily(folio: Folio, seed: Int) -> score.Tally {

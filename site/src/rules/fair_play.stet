@@ -1,4 +1,5 @@
 // The two checks that every new print has to pass. `Manuscript.stamp` claims what they add up to.
+import ./delivery
 import ./grid { Print, Word, columns, line_of, place, squares }
 import ./lexicon
 import ./manuscript { Manuscript }
@@ -37,14 +38,20 @@ fn must_move_down(page: Manuscript) -> Bool {
   not endings.is_empty() and endings.all(text => place(text, page.quill).start > start)
 }
 
-// Whether writing `plan` would absorb a new print, along with all the others on its line.
+// Whether writing `plan` would absorb a new print, along with all the others on its line, and
+// deliver any word that's owed there.
 pub fn is_rescue(page: Manuscript, print: Print, plan: [Word]) -> Bool {
   line = line_of(print.square)
   can_be_written(plan, opening(page, line), line)
+    and includes(plan, delivery.owed(page, line))
     and is_absorbed(print, plan)
     and page.prints.all(other => {
       line_of(other.square) != line or is_absorbed(other, page.written) or is_absorbed(other, plan)
     })
+}
+
+fn includes(plan: [Word], owed: Text?) -> Bool {
+  owed is none or plan.any(word => word.text == owed)
 }
 
 fn is_absorbed(print: Print, words: [Word]) -> Bool { words.any(word => word.absorbs(print)) }

@@ -189,7 +189,7 @@ pub fn Manuscript.prints_that_are(self, fate: Fate) -> List<Print> {
 }
 
 // Adds a print if that's fair, and returns whether it did. The cat has to bring the evidence: a
-// plan of words that would absorb every print on the line.
+// plan of words that would absorb every print on the line, and deliver its word.
 pub fn Manuscript.stamp(edit self, print: Print, plan: [Word]) -> Bool {
   claim identical(self, Manuscript { ..old self, prints: @prints })
   claim @prints == if result { old @prints + [print] } else { old @prints }
@@ -235,6 +235,12 @@ pub fn Manuscript.stamp(edit self, print: Print, plan: [Word]) -> Bool {
   // So a line that has a blot gets no more prints.
   claim if result {
     every other in @prints { line_of(other.square) != line or @fate(other) != :blotted }
+  }
+
+  // The cat never spoils a commission: the line's word is already inked on it, or is in the plan.
+  claim if result and @message is some(message) {
+    (any word in @written { line_of(word.start) == line and word.text == message.words[line] })
+      or (any word in plan { line_of(word.start) == line and word.text == message.words[line] })
   }
 
   // The paw touches no writing, nor the word being typed, however that word is finished.

@@ -1,5 +1,6 @@
 // How the cat chooses where to step.
 import random { Rng }
+import ./delivery
 import ./fair_play
 import ./grid { Letter, Print, Word, line_of, squares }
 import ./manuscript { Manuscript }
@@ -20,7 +21,8 @@ pub fn step_for(page: Manuscript, print: Print) -> Step? {
 
   if not fair_play.is_clear(page, print.square) { return none }
   prints = page.prints_that_are(:waiting) + [print]
-  plan = try planner.find_plan(page, line_of(print.square), prints)
+  line = line_of(print.square)
+  plan = try planner.find_plan(page, line, prints, delivery.owed(page, line))
   if fair_play.is_rescue(page, print, plan) { Step { print, plan } } else { none }
 }
 

@@ -11,8 +11,11 @@ type Search {
   line: Int,
   // The letter that each column has to get, where there's a print.
   wanted: List<Letter?> = List.filled(columns, none),
-  // The columns from which every word has been tried. Skipping them keeps the search short.
-  dead_ends: Set<Int> = Set(),
+  // A word that the plan has to include.
+  owed: Text?,
+  // The columns from which every word has been tried, and whether that word was still to come.
+  // Skipping them keeps the search short.
+  dead_ends: Set<(Int, Bool)> = Set(),
 }
   claim @line >= 0 and @wanted.size == columns
 
@@ -42,6 +45,10 @@ spec fn absorbs_line(plan: [Word], line: Int, prints: [Print]) -> Bool {
   }
 }
 
+pub spec fn includes(plan: [Word], owed: Text?) -> Bool {
+  owed is none or any word in plan { word.text == owed }
+}
+
 // With these letters typed, the player could write this plan, and it would absorb every print
 // that's waiting on the quill's line.
 pub spec fn finishes_line(page: Manuscript, typed: Str, plan: [Word]) -> Bool {
@@ -54,7 +61,10 @@ pub spec fn finishes_line(page: Manuscript, typed: Str, plan: [Word]) -> Bool {
 }
 
 // Finds words that carry on from what's typed, and absorb each of `prints` that's on this line.
-pub fn find_plan(page: Manuscript, line: Int, prints: [Print]) -> List<Word>? {
+// If a word is `owed`, it's one of them.
+pub fn find_plan(page: Manuscript, line: Int, prints: [Print], owed: Text? = none) -> List<Word>? {
+  proved require if owed is some(text) { lexicon.is_listed(text) }
+
   // Two different letters in one square couldn't both be absorbed, but no page has those.
   spec agree = every one in prints {
     every other in prints { one.square != other.square or one == other }
@@ -66,21 +76,23 @@ pub fn find_plan(page: Manuscript, line: Int, prints: [Print]) -> List<Word>? {
   }
 
   claim if agree and result is some(plan) { absorbs_line(plan, line, prints) }
+  claim if result is some(plan) { includes(plan, owed) }
 
   // It only gives up if there's no plan at all.
   claim if result is none and line_of(page.draft().start) <= line <= lines {
     opening = fair_play.opening(page, line)
     every plan: List<Word> {
       not (is_writable(plan, line, opening.start, opening.text)
-        and absorbs_line(plan, line, prints))
+        and absorbs_line(plan, line, prints)
+        and includes(plan, owed))
     }
   }
 
   if line < line_of(page.draft().start) { return none }
   begun = fair_play.opening(page, line)
-  var search = Search { line }
+  var search = Search { line, owed }
   for at, print in prints {
-    invariant search.line == line and search.wanted.size == columns
+    invariant search.line == line and search.owed == owed and search.wanted.size == columns
     invariant every column in 0..columns {
       if search.wanted[column] is some(letter) {
         any asked in prints {
@@ -103,36 +115,42 @@ pub fn find_plan(page: Manuscript, line: Int, prints: [Print]) -> List<Word>? {
   prove every plan: List<Word> {
     if line <= lines
         and is_writable(plan, line, begun.start, begun.text)
-        and absorbs_line(plan, line, prints) {
-      can_finish(search.wanted, column_of(begun.start), begun.text)
+        and absorbs_line(plan, line, prints)
+        and includes(plan, owed) {
+      can_finish(search.wanted, column_of(begun.start), begun.text, owed)
     }
   } by {
-    a_plan_can_finish(search.wanted, line, column_of(begun.start), begun.text, plan)
+    a_plan_can_finish(search.wanted, line, column_of(begun.start), begun.text, owed, plan)
   }
 
-  search.words_from(column_of(begun.start), begun.text)
+  search.words_from(column_of(begun.start), begun.text, owed)
 }
 
 // Finds words for the rest of the line that's being written.
-pub fn finish_line(page: Manuscript) -> List<Word>? {
-  claim if result is some(plan) { finishes_line(page, page.typed, plan) }
-  claim if result is none and page.draft().start == page.quill {
-    every plan: List<Word> { not finishes_line(page, page.typed, plan) }
+pub fn finish_line(page: Manuscript, owed: Text? = none) -> List<Word>? {
+  proved require if owed is some(text) { lexicon.is_listed(text) }
+  claim if result is some(plan) {
+    finishes_line(page, page.typed, plan) and includes(plan, owed)
   }
 
-  find_plan(page, line_of(page.quill), page.prints_that_are(:waiting))
+  claim if result is none and page.draft().start == page.quill {
+    every plan: List<Word> {
+      not (finishes_line(page, page.typed, plan) and includes(plan, owed))
+    }
+  }
+
+  find_plan(page, line_of(page.quill), page.prints_that_are(:waiting), owed)
 }
 
-fn Search.words_from(edit self, column: Int, prefix: Str) -> List<Word>? {
-  proved require column >= 0
-  proved require every dead in @dead_ends { not can_finish(@wanted, dead, "") }
+fn Search.words_from(edit self, column: Int, prefix: Str, owed: Text?) -> List<Word>? {
+  proved require column >= 0 and (owed is none or owed == @owed)
+  proved require if owed is some(text) { lexicon.is_listed(text) }
+  proved require are_dead(@dead_ends, @wanted, @owed)
   proved require prefix == "" or @dead_ends.is_empty()
-  claim @line == old @line and @wanted == old @wanted
-  claim if result is none { not can_finish(@wanted, column, prefix) }
-  claim if prefix == "" {
-    every dead in @dead_ends { not can_finish(@wanted, dead, "") }
-  }
-
+  claim @line == old @line and @wanted == old @wanted and @owed == old @owed
+  claim if result is none { not can_finish(@wanted, column, prefix, owed) }
+  claim if prefix == "" { are_dead(@dead_ends, @wanted, @owed) }
+  claim if result is some(plan) { includes(plan, owed) }
   claim if result is some(plan) { is_writable(plan, @line, @line * columns + column, prefix) }
   claim if result is some(plan) {
     every at in column..columns {
@@ -140,29 +158,47 @@ fn Search.words_from(edit self, column: Int, prefix: Str) -> List<Word>? {
     }
   }
 
-  if @is_done_at(column) { return [] }
-  if @dead_ends.has(column) { return none }
+  if owed is none and @is_done_at(column) { return [] }
+  if @dead_ends.has((column, owed is not none)) { return none }
   start = @line * columns + column
+
+  // The owed word goes as early as it can, so that a hint isn't padded out.
+  if owed is some(text) {
+    if column + text.size > columns { return none }
+    if text.starts_with(prefix) and @allows(text, column) {
+      if @words_from(column + text.size + 1, "", none) is some(rest) {
+        return [Word { start, text }] + rest
+      }
+    }
+  }
+
   for i in 0..lexicon.words.size {
     invariant every tried in 0..i {
-      not leads_on(@wanted, column, prefix, lexicon.words[turn(tried, start, lexicon.words.size)])
+      not leads_on(
+        @wanted,
+        column,
+        prefix,
+        owed,
+        lexicon.words[turn(tried, start, lexicon.words.size)],
+      )
     }
 
     // Each square begins at its own place in the list, or every plan would be "a a a a".
     text = lexicon.words[(i + (start + 1) * 1931) % lexicon.words.size]
     if not text.starts_with(prefix) or not @allows(text, column) { continue }
-    var plan = @words_from(column + text.size + 1, "") else continue
+    var plan =
+      @words_from(column + text.size + 1, "", if owed == text { none } else { owed }) else continue
     plan.insert(0, Word { start, text })
     return plan
   }
 
   prove every index in 0..lexicon.words.size {
-    not leads_on(@wanted, column, prefix, lexicon.words[index])
+    not leads_on(@wanted, column, prefix, owed, lexicon.words[index])
   } by {
     every_word_gets_a_turn(index, start, lexicon.words.size)
   }
 
-  @dead_ends.add(column)
+  @dead_ends.add((column, owed is not none))
   none
 }
 

@@ -37,6 +37,39 @@ test "a plan is found whenever there is one, and it passes the check" (
   }
 }
 
+// The same model, with a second set of squares for those that come after the owed word.
+fn can_absorb_with(prints: [Print], owed: Str) -> Bool {
+  var without = Set.of([0]), after = Set<Int>()
+  for start in 0..columns {
+    for text in lexicon.words {
+      word = Word { start, text }
+      if word.end() > columns or prints.any(print => blots(word, print)) { continue }
+      if without.has(start) { without.add(word.end() + 1) }
+      if after.has(start) or (without.has(start) and text == owed) { after.add(word.end() + 1) }
+    }
+  }
+
+  after.any(start => prints.all(print => print.square < start))
+}
+
+test "a plan with the owed word is found whenever there is one" (
+  first: (Column, Letter),
+  second: (Column, Letter),
+  third: (Column, Letter),
+  pick: u16,
+) {
+  set_time_limit(180s)
+  owed = lexicon.words[Int(pick) * 31 % lexicon.words.size]
+  letters = Map.of([first, second, third], pair => pair)
+  prints = letters.map((square, letter) => Print { square, letter })
+  found = find_plan(Manuscript(), 0, prints, owed)
+  expect (found is not none) == can_absorb_with(prints, owed)
+  if found is some(plan) {
+    expect plan.any(word => word.text == owed)
+    expect prints.all(print => fair_play.is_rescue(Manuscript(), print, plan))
+  }
+}
+
 test "a short word now rescues a Q later" {
   prints = [Print { square: 7, letter: 'q' }, Print { square: 10, letter: 'z' }]
   expect find_plan(page_after("the "), 0, prints)?.first()?.text.size == 2

@@ -8,7 +8,10 @@ import ./planner
 
 // The cat stays within this many squares of the nearest safe one, where it'll be noticed.
 const roaming = 20
-const tries = 8
+
+// An owed word makes fewer prints fair, so the cat has to think of more to keep up its pace.
+const plain_tries = 8
+const commission_tries = 40
 
 // A print that the cat means to make, with the words that make it fair.
 pub data Step { print: Print, plan: List<Word> }
@@ -34,6 +37,7 @@ pub fn choose_step(page: Manuscript, letters: Str, edit rng: Rng) -> Step? {
 
   nearest = fair_play.first_safe_square(page)
   if nearest >= squares { return none }
+  tries = if page.message is none { plain_tries } else { commission_tries }
   for _ in 0..tries {
     square = nearest + rng.below(min(roaming, squares - nearest))
     letter: Letter = letters[rng.below(letters.size)]

@@ -1,10 +1,12 @@
 // The mouse, which will solve one line for each piece of cheese.
+import ./delivery
 import ./grid { Word, line_of }
 import ./manuscript { Manuscript, carries_on }
 import ./planner
 
 pub table Answer | remark: Str {
   whispered      | "The mouse pencils in a way through. Type over it."
+  left_out       | "The mouse saves the prints, but has left out this line’s word."
   no_prints      | "The mouse sees no prints ahead on this line."
   hopeless       | "The mouse can’t save every print on this line. Gild what you can."
   moved_down     | "This word has moved down a line. Ask the mouse once it’s inked or taken back."
@@ -40,14 +42,27 @@ pub fn Mouse.after(page: Manuscript, cheeses: Int, paid_line: Int?) -> Mouse? {
 
 // A hint replaces the word being typed, which may be what the player is stuck on.
 pub fn Mouse.ask(edit self, edit page: Manuscript) -> Answer {
-  claim result == :whispered or (identical(self, old self) and identical(page, old page))
+  spec is_hint = result is :whispered | :left_out
+  claim is_hint or (identical(self, old self) and identical(page, old page))
   claim page.written == old page.written and page.prints == old page.prints
   claim page.quill == old page.quill and carries_on(old page, page)
 
   // A piece of cheese is only taken for a hint, and only once for a line.
   spec is_paid = old @paid_line == line_of(old page.quill)
-  claim @cheeses == old @cheeses - if result == :whispered and not is_paid { 1 } else { 0 }
-  claim if result == :whispered { page.typed == "" and not @whisper(page).is_empty() }
+  claim @cheeses == old @cheeses - if is_hint and not is_paid { 1 } else { 0 }
+  claim if is_hint { page.typed == "" and not @whisper(page).is_empty() }
+
+  // An owed word doesn't buy a hint for a line that has no prints ahead.
+  claim if is_hint { not planner.finishes_line(page, "", []) }
+
+  // It only leaves out an owed word that can't be had without a blot, and then it says so.
+  spec owed = delivery.owed(old page, line_of(old page.quill))
+  claim if result == :whispered { planner.includes(@whisper(page), owed) }
+  claim if result == :left_out {
+    every plan: List<Word> {
+      not (planner.finishes_line(page, "", plan) and planner.includes(plan, owed))
+    }
+  }
 
   // Each excuse is true.
   claim if result == :no_cheese { @cheeses == 0 and not is_paid }
@@ -88,7 +103,12 @@ pub fn Mouse.ask(edit self, edit page: Manuscript) -> Answer {
   }
 
   page = erased
-  :whispered
+  if leaves_out_word(page, @whisper(page)) { :left_out } else { :whispered }
+}
+
+pub fn leaves_out_word(page: Manuscript, hint: [Word]) -> Bool {
+  owed = delivery.owed(page, line_of(page.quill)) else return false
+  not hint.is_empty() and hint.all(word => word.text != owed)
 }
 
 // The hint follows the page, so it stays right when the cat adds a print.
@@ -104,5 +124,19 @@ pub fn Mouse.whisper(self, page: Manuscript) -> List<Word> {
       or every plan: List<Word> { not planner.finishes_line(page, page.typed, plan) }
   }
 
-  if @paid_line == line_of(page.quill) { planner.finish_line(page) else [] } else { [] }
+  // It has the owed word whenever it can, and so it stays until that's done too.
+  spec due = delivery.owed(page, line_of(page.quill))
+  claim if @paid_line == line_of(page.quill) and page.draft().start == page.quill {
+    planner.includes(result, due) or every plan: List<Word> {
+      not (planner.finishes_line(page, page.typed, plan) and planner.includes(plan, due))
+    }
+  }
+
+  line = line_of(page.quill)
+  if @paid_line != line { return [] }
+  if delivery.owed(page, line) is some(owed) and planner.finish_line(page, owed) is some(plan) {
+    return plan
+  }
+
+  planner.finish_line(page) else []
 }

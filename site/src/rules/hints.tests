@@ -1,5 +1,6 @@
 import ./grid { Print }
-import ./helpers { plan_from, press }
+import ./helpers { commission_after, plan_from, press }
+import ./score
 
 test "the cheese lasts for three lines" {
   var mouse = Mouse(), page = Manuscript()
@@ -52,4 +53,55 @@ test "a word that has moved down is taken back, if that saves a print that it le
   press(edit page, "the cat is the foxes")
   expect mouse.ask(edit page) == :whispered
   expect page.typed == "" and mouse.whisper(page)[0].start == 15
+}
+
+// The first commission, with "the cat" inked, an N in square 13, and a hint that's paid for.
+fn hinted_commission() -> (Manuscript, Mouse) {
+  var mouse = Mouse(), page = commission_after("the cat ")
+  expect page.stamp(Print { square: 12, letter: 'n' }, plan_from(8, "and never"))
+  expect mouse.ask(edit page) == :whispered and mouse.cheeses == 2
+  (page, mouse)
+}
+
+test "a hint includes the owed word" {
+  var (page, mouse) = hinted_commission()
+  expect mouse.whisper(page).last() == Word { start: 12, text: "never" }
+  press(edit page, "and never ")
+  expect page.fate(page.prints[0]) == :gilded and score.word_points(page, 3) == 35
+  expect mouse.whisper(page).is_empty()
+}
+
+test "a hint leaves out a word that would cost a blot, and the mouse says so for free" {
+  var (page, mouse) = hinted_commission()
+  press(edit page, "in ")
+  expect mouse.ask(edit page) == :left_out and mouse.cheeses == 2
+  [word] = mouse.whisper(page) else panic("one word gilds the N")
+  expect word.absorbs(page.prints[0]) and word.text != "never"
+  press(edit page, "never ")
+  expect page.fate(page.prints[0]) == :blotted and score.word_points(page, 3) == 25
+}
+
+test "a first hint that leaves out the word still costs a piece of cheese" {
+  var page = hinted_commission().0, mouse = Mouse()
+  press(edit page, "in ")
+  expect mouse.ask(edit page) == :left_out and mouse.cheeses == 2
+}
+
+test "a hint stays until the word and the prints are both done, in either order" {
+  var mouse = Mouse(), page = commission_after("")
+  (square, plan, first, second) =
+    each((4, "the queen never", "the queen ", "never"), (6, "never queen", "never ", "q"))
+  expect page.stamp(Print { square, letter: 'q' }, plan_from(0, plan))
+  expect mouse.ask(edit page) == :whispered
+  press(edit page, first)
+  [word] = mouse.whisper(page) else panic("one word is left")
+  expect word.text.starts_with(second)
+  press(edit page, "{word.text} ")
+  expect mouse.whisper(page).is_empty()
+}
+
+test "an owed word alone doesn't get a hint" {
+  var mouse = Mouse(), page = commission_after("the ca")
+  expect mouse.ask(edit page) == :no_prints
+  expect mouse.cheeses == 3 and page.typed == "ca" and mouse.whisper(page).is_empty()
 }

@@ -28,7 +28,7 @@ pub var time = 0.0
 var changed_at = Map<Int, F64>()
 
 pub live tally = score.tally(@page)
-pub live remark = @reaction else remarks.advice(@page)
+pub live remark = @reaction else remarks.advice(@page, @whisper)
 pub live whisper = @mouse.whisper(@page)
 pub live is_misspelled = lexicon.starting_with(@page.typed).is_empty()
 

@@ -1,6 +1,6 @@
 // How a page stands with its message. All of this is read off the writing, so it can't get out of
 // step with it.
-import ./grid { columns, line_of }
+import ./grid { column_of, columns, line_of, start_of_next_line }
 import ./manuscript { Manuscript, carries_on }
 
 pub type Standing = owed | delivered | missed
@@ -39,6 +39,23 @@ pub fn standing(page: Manuscript, line: Int) -> Standing? {
 // The line's word, for as long as it's owed.
 pub fn owed(page: Manuscript, line: Int) -> Text? {
   if standing(page, line) == :owed { word_for(page, line) } else { none }
+}
+
+// The word that's owed on the quill's line, if inking the one being typed would leave it no room.
+pub fn crowded_out(page: Manuscript) -> Text? {
+  // There's room if it's the word being typed and fits, or if both fit with a space between them.
+  spec due = owed(page, line_of(page.quill))
+  spec free = columns - column_of(page.quill)
+  claim result is none or result == due
+  claim if due is some(word) and word != "" and page.typed != "" {
+    (result is none)
+      == ((page.typed == word and word.size <= free) or page.typed.size + 1 + word.size <= free)
+  }
+
+  text = try owed(page, line_of(page.quill))
+  draft = page.draft()
+  end = if draft.text == text { draft.end() } else { draft.end() + 1 + text.size }
+  if end > start_of_next_line(page.quill) { text } else { none }
 }
 
 // Whether this one of the inked words is the one that delivered its line's.

@@ -1,5 +1,7 @@
 // The sentences that appear under the page.
-import ./grid { Print, place, squares }
+import ./delivery
+import ./grid { Print, Word, line_of, place, squares }
+import ./hints { Answer }
 import ./lexicon
 import ./manuscript { Manuscript, Refusal }
 
@@ -25,9 +27,12 @@ pub fn for_passing(page: Manuscript, passed: [Print]) -> Text? {
   }
 }
 
-// What to say when nothing has just happened.
-pub fn advice(page: Manuscript) -> Text {
+// What to say when nothing has just happened. A hint follows the typing, so it may have lost the
+// owed word since the mouse was asked.
+pub fn advice(page: Manuscript, hint: [Word] = []) -> Text {
   if page.is_full() { return "The page is finished." }
+  if warning(page) is some(text) { return text }
+  if hints.leaves_out_word(page, hint) { return Answer.left_out.remark }
   if page.typed.is_empty() {
     return if page.written.is_empty() {
       "Type everyday words, and try to reach each paw print with its own letter."
@@ -36,19 +41,30 @@ pub fn advice(page: Manuscript) -> Text {
     }
   }
 
+  if not lexicon.is_listed(page.typed) { return "Keep going…" }
+  if reached(page).is_empty() { return "Press Space to ink “{page.typed}”." }
+  "Press Space to ink “{page.typed}” and gild {names(reached(page))}."
+}
+
+// What's wrong with the word being typed, if anything.
+fn warning(page: Manuscript) -> Text? {
+  if page.typed.is_empty() { return none }
   endings = lexicon.starting_with(page.typed)
   if endings.is_empty() { return "No listed word starts with “{page.typed}”." }
   if endings.all(text => place(text, page.quill).end() > squares) {
     return "No listed word that starts with “{page.typed}” fits on the page."
   }
 
-  if not lexicon.is_listed(page.typed) { return "Keep going…" }
-  draft = page.draft()
-  reached = page.prints_that_are(:waiting).filter(print => print.square < draft.next_start())
-  missed = reached.filter(print => not draft.absorbs(print))
+  if not lexicon.is_listed(page.typed) { return none }
+  missed = reached(page).filter(print => not page.draft().absorbs(print))
   if not missed.is_empty() { return "Careful: “{page.typed}” would blot {names(missed)}." }
-  if reached.is_empty() { return "Press Space to ink “{page.typed}”." }
-  "Press Space to ink “{page.typed}” and gild {names(reached)}."
+  owed = try delivery.crowded_out(page)
+  "Careful: “{page.typed}” would leave no room for “{owed}” on line {line_of(page.quill) + 1}."
+}
+
+// The prints that the quill would pass in inking the word being typed.
+fn reached(page: Manuscript) -> List<Print> {
+  page.prints_that_are(:waiting).filter(print => print.square < page.draft().next_start())
 }
 
 fn names(prints: [Print]) -> Text { prints.map(print => "the {print.name()}").join(" and ") }

@@ -1,4 +1,4 @@
-import ./helpers { page_after, plan_from, press }
+import ./helpers { commission_after, page_after, plan_from, press }
 
 // There's a Q in the fifth square, an E in the ninth, and an S at the start of the next line.
 fn page_with_prints(keys: Str) -> Manuscript {
@@ -83,4 +83,33 @@ test refusal_of {
   " "                   => "Type a word first. Only one space goes between words."
   "teh/"                => "“teh” is not in the word list. Backspace takes it back."
   "/"                   => "This is already a new line."
+}
+
+fn commission_advice(keys: Str) -> Text { advice(commission_after(keys)) }
+
+test commission_advice {
+  "the cat sleep"       => "Careful: “sleep” would leave no room for “never” on line 1."
+  "the cat naps"        => "Press Space to ink “naps”."
+  "the cat naps never"  => "Press Space to ink “never”."
+  "the cat umbre"       => "Keep going…"
+  "never cat sleep"     => "Press Space to ink “sleep”."
+  "a/the cat sleep"     => "Careful: “sleep” would leave no room for “leave” on line 2."
+  // These would move down.
+  "the cat naps kitten" => "Careful: “kitten” would leave no room for “never” on line 1."
+  "the cat sleep never" => "Careful: “never” would leave no room for “never” on line 1."
+}
+
+test "a warning about a blot comes first, then one about room, and then a hint that lacks the word" {
+  var page = commission_after("the cat ")
+  expect page.stamp(Print { square: 12, letter: 'n' }, plan_from(8, "and never"))
+  (keys, hint, expected) = each(
+    ("sleep", "", "Careful: “sleep” would blot the N."),
+    ("taken", "taken", "Careful: “taken” would leave no room for “never” on line 1."),
+    ("take", "taken", "Careful: “take” would blot the N."),
+    ("in ", "in an", "The mouse saves the prints, but has left out this line’s word."),
+    ("in ", "", "Type the next word, or press Enter to end the line."),
+    ("and", "and never", "Press Space to ink “and”."),
+  )
+  press(edit page, keys)
+  expect advice(page, plan_from(8, hint)) == expected
 }

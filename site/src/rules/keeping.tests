@@ -1,19 +1,64 @@
 import random
 import ./cat { Cat }
-import ./helpers { careless_move, plan_from, press }
+import ./commissions { Commission }
+import ./delivery
+import ./helpers { careless_move, commission_after, plan_from, press }
 import ./moves
 
-test "every page that can be played comes back as it was" (folio: Folio, seed: u16) {
-  set_time_limit(120s)
-  var tabby = Cat(folio, seed), page = Manuscript(), mouse = Mouse(), rng = random.new(seed)
+fn play_and_come_back(folio: Folio, message: Message?, seed: Int) {
+  var tabby = Cat(folio, seed)
+  var page = Manuscript(message: message)
+  var mouse = Mouse()
+  var rng = random.new(seed)
   while not page.is_full() {
     for _ in 0..rng.below(6) { _ = tabby.advance(edit page, 0.25) }
     _ = moves.apply(careless_move(page, edit rng), edit page, edit mouse) catch _ {}
+
+    // Chance alone would hardly ever deliver a word.
+    if delivery.owed(page, page.quill / 18) is some(owed) and rng.below(10) == 0 {
+      _ = moves.apply(:whole_word(owed), edit page, edit mouse) catch _ {}
+    }
+
     tabby.notice_writing(page)
     if rng.below(10) > 0 and not page.is_full() { continue }
-    desk = Desk { folio, page, mouse }
+    desk = Desk { folio, page, mouse, is_own: message is not none and seed % 2 == 0 }
     expect restore(json.decode<Kept>(json.encode(keep(desk)))) == desk
   }
+}
+
+test "every page that can be played comes back as it was" (folio: Folio, seed: u16) {
+  set_time_limit(120s)
+  play_and_come_back(folio, none, seed)
+}
+
+test "so does every commission" {
+  set_time_limit(180s)
+  (offer, seed) = (each(Commission.all), each(0..6))
+  play_and_come_back(offer.folio, offer.message(), 6 * Int(offer) + seed)
+}
+
+test "a message that isn't seven listed words is damage, and so is a print that spoils one" {
+  var page = commission_after("the cat ")
+  expect page.stamp(Print { square: 12, letter: 'n' }, plan_from(8, "and never"))
+  text = json.encode(keep(Desk { folio: :lauds, page, mouse: Mouse() }))
+  expect restore(json.decode<Kept>(text))?.page == page
+  (from, to) = each(
+    (`"cream"`, `"zzz"`),
+    (`"cream"`, `"Cream"`),
+    (`"cream"`, `"cream."`),
+    (`"cream"`, `""`),
+    (`"cream",`, ""),
+    (`"cream","near"`, `"cream near"`),
+    (`"cream"`, `"cream","cream"`),
+    (`["never","leave","the","cream","near","the","cat"]`, "[]"),
+    // These can all be absorbed, but not on a line that has "never".
+    (
+      `"prints":[`,
+      `"prints":[{"square":3,"letter":115},{"square":7,"letter":115},{"square":9,"letter":115},{"square":15,"letter":115},`,
+    ),
+  )
+  expect text.contains(from)
+  expect restore(json.decode<Kept>(text.replace(from, to))) is none
 }
 
 // It has a capital, a print that's waiting on line 2, and a hint for each.
@@ -78,6 +123,7 @@ test "nothing that's stored makes the game panic" (stored: Kept) {
     Kept { ..sound, written: sound.written + stored.written },
     Kept { ..sound, prints: sound.prints + stored.prints },
     Kept { ..sound, quill: stored.quill },
+    Kept { ..sound, message: stored.message, is_own: stored.is_own },
     Kept { ..sound, typed: stored.typed },
     Kept { ..sound, cheeses: stored.cheeses, paid_line: stored.paid_line },
   ] {

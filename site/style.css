@@ -122,6 +122,18 @@ dialog {
   aside > button { display: none }
 }
 
+/* The title takes two lines where it has to, to leave room for the buttons beside it. */
+@media (width < 45rem) {
+  #desk > header { column-gap: 0.25rem }
+
+  h1 {
+    flex: 1 1 0;
+    min-width: 5.25rem;
+    font-size: 1.15rem;
+    line-height: 1;
+  }
+}
+
 /* On a phone that's upright, the folios take a row of their own. */
 @media (width < 35rem) {
   #desk > header { flex-wrap: wrap }

@@ -8,6 +8,7 @@ import ./game
 import ./help { HelpButton, Welcome }
 import ./keyboard { Keyboard }
 import ./ledger { Ledger }
+import ./patrons { CommissionsButton }
 import ./rules/grid { Letter }
 import ./rules/moves { Move }
 import ./sound
@@ -21,6 +22,7 @@ view Page() {
     <header>
       <h1>"The Cat Helps Write"</h1>
       <Contents/>
+      <CommissionsButton/>
       <HelpButton/>
       <SoundButton/>
     </header>

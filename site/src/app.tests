@@ -77,6 +77,7 @@ test "holding a key on any button writes just what pressing it does" {
     ("", "Ink the word", "", 7),
     ("", "Ask the mouse (3 left)", "a", 5),
     ("Matins", "Keep writing", "a", 5),
+    ("Commissions", "Back to the page", "a", 5),
     ("How to play", "Back to the page", "a", 5),
   )
   tab = open_game()

@@ -25,6 +25,10 @@ nav button[aria-current="true"] {
   nav button { padding-inline: 0 }
 }
 
+@media (35rem <= width < 45rem) {
+  nav button { font-size: 0.95rem }
+}
+
 .rating {
   color: var(--gold);
   font-size: 0.75rem;

@@ -5,6 +5,7 @@ import ./easel
 import ./game
 import ./records
 import ./rules/folios { Folio }
+import ./rules/jobs { Job }
 import ./rules/score { Stars }
 
 // The browser keeps only one page, so a half-written one isn't replaced without asking.
@@ -17,19 +18,19 @@ pub view Contents() {
         class="plain"
         aria-label={folio.title}
         aria-describedby="stars-{folio.name}"
-        aria-current={folio == game.folio}
+        aria-current={game.job == :plain(folio)}
         title={folio.mood}
-        on.click={await turn_to(folio)}
+        on.click={await turn_to(:plain(folio))}
       >
         {folio.title}
-        <span id="stars-{folio.name}"><Rating stars={records.best(folio).stars}/></span>
+        <span id="stars-{folio.name}"><Rating stars={records.best(:plain(folio)).stars}/></span>
       </button>
     }
   </nav>
 }
 
-fn turn_to(folio: Folio) {
-  if not @is_half_written or await confirm_leaving() { game.open(folio) }
+pub fn turn_to(job: Job) {
+  if not @is_half_written or await confirm_leaving() { game.open(job) }
   await next_draw()
   game.focus_desk()
 }
@@ -43,7 +44,7 @@ fn confirm_leaving() -> Bool {
   )
 }
 
-view Rating(stars: Stars) {
+pub view Rating(stars: Stars) {
   <span class="rating" role="img" aria-label="{stars} of 3 stars">
     "{"★".repeat(stars)}{"☆".repeat(3 - stars)}"
   </span>
@@ -58,6 +59,7 @@ table verdict(stars: Stars) -> Str {
 
 pub view Colophon() {
   live stars = game.tally.stars(game.folio.goal)
+  live best = records.best(game.job).points.with_noun("point", "points")
 
   <section class="colophon" aria-label="The finished page">
     <h2>"The abbot inspects your page"</h2>
@@ -67,12 +69,16 @@ pub view Colophon() {
       "Gild {game.folio.goal / 2} for one star, {game.folio.goal} for two, and leave no blots for three."
     </p>
     <p id="best">
-      "Your best at {game.folio.title} is {records.best(game.folio).points.with_noun("point", "points")}."
+      match game.job {
+        :plain(folio) => "Your best at {folio.title} is {@best}."
+        :offered(_) => "Your best on this commission is {@best}."
+        :own(_, _) => "No best result is kept for a message of your own."
+      }
     </p>
     if game.folio.next() is some(next) {
-      <button class="primary" on.click={await turn_to(next)}>"On to {next.title}"</button>
+      <button class="primary" on.click={await turn_to(:plain(next))}>"On to {next.title}"</button>
     }
-    <button on.click={await turn_to(game.folio)}>
+    <button on.click={await turn_to(game.job)}>
       <Icon name={icons.feather}/>"Write it again"
     </button>
     <button on.click={await easel.save_picture()}>

@@ -5,6 +5,7 @@ import ./rules/cat { Cat }
 import ./rules/folios { Folio }
 import ./rules/grid { Print }
 import ./rules/hints { Mouse }
+import ./rules/jobs { Job }
 import ./rules/keeping { Desk, Kept }
 import ./rules/lexicon
 import ./rules/manuscript { Manuscript }
@@ -13,7 +14,7 @@ import ./rules/remarks
 import ./rules/score
 import ./sound
 
-pub var folio = Folio.lauds
+pub var job = Job.plain(:lauds)
 pub var page = Manuscript()
 pub var cat = new_cat(:lauds, Manuscript())
 pub var mouse = Mouse()
@@ -27,6 +28,7 @@ pub var time = 0.0
 // When the print in each square was stamped, gilded or blotted.
 var changed_at = Map<Int, F64>()
 
+pub live folio = @job.folio()
 pub live tally = score.tally(@page)
 pub live remark = @reaction else remarks.advice(@page, @whisper)
 pub live whisper = @mouse.whisper(@page)
@@ -37,11 +39,11 @@ fn new_cat(chosen: Folio, sheet: Manuscript) -> Cat {
 }
 
 fn kept() -> Kept {
-  keeping.keep(Desk { folio: @folio, page: @page, mouse: @mouse })
+  keeping.keep(Desk { folio: @folio, page: @page, mouse: @mouse, is_own: @job is :own(_, _) })
 }
 
 pub fn resume(desk: Desk) {
-  @folio = desk.folio
+  @job = Job(desk.folio, desk.page.message, desk.is_own)
   @page = desk.page
   @cat = new_cat(desk.folio, desk.page)
   @mouse = desk.mouse
@@ -49,13 +51,18 @@ pub fn resume(desk: Desk) {
   @reaction = none
 
   // A crash can take the record of a finished page, and leave the page.
-  if @page.is_full() { records.enter(@folio, @tally) }
+  if @page.is_full() { records.enter(@job, @tally) }
 }
 
-pub fn open(chosen: Folio) {
-  resume(Desk { folio: chosen, page: Manuscript(), mouse: Mouse() })
+pub fn open(chosen: Job) {
+  blank = Manuscript(message: chosen.message())
+  resume(Desk { folio: chosen.folio(), page: blank, mouse: Mouse(), is_own: chosen is :own(_, _) })
   drawer.put(kept())
-  @reaction = "{chosen.mood} Gild {chosen.goal} prints to fill the margins with flowers."
+  @reaction = if chosen is :plain(_) {
+    "{@folio.mood} Gild {@folio.goal} prints to fill the margins with flowers."
+  } else {
+    "{@folio.mood} Gild {@folio.goal} prints, and give each line its word."
+  }
 }
 
 // A print that came back with a kept page has long been dry.
@@ -96,7 +103,7 @@ fn settle(passed: [Print]) {
   @reaction = remarks.for_passing(@page, passed)
   for print in passed { @changed_at[print.square] = @time }
   sound_fates(passed)
-  if @page.is_full() { records.enter(@folio, @tally) }
+  if @page.is_full() { records.enter(@job, @tally) }
 }
 
 fn apply(move: Move) {

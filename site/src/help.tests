@@ -39,6 +39,7 @@ test "behind any dialog the cat makes no print, and it then carries on from wher
     ("How to play", "escape"),
     ("Matins", "Keep writing"),
     ("Matins", "escape"),
+    ("Commissions", "Back to the page"),
   )
 
   // It's in the air on the way to its first print, or has nearly run out of patience.
@@ -65,7 +66,11 @@ test "on a small phone, the instructions open at their beginning" {
 
 test "on every screen, each dialog opens with its title in view" {
   set_time_limit(180s)
-  (opener, title) = each(("How to play", "How to play"), ("Matins", "Start a fresh page?"))
+  (opener, title) = each(
+    ("How to play", "How to play"),
+    ("Matins", "Start a fresh page?"),
+    ("Commissions", "Choose a commission"),
+  )
   tab = open_game()
   type_keys(tab, "so ")
   for (width, height) in screens {

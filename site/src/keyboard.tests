@@ -103,3 +103,15 @@ test "every touch screen shows the page, each key and the mouse's button without
     }
   }
 }
+
+test "on every touch screen, the header's buttons are in view and clear of each other" {
+  set_time_limit(120s)
+  tab = open_touch_screen()
+  for (width, height) in screens {
+    tab.resize(width, height)
+    boxes = tab.bounding_boxes(css("header h1, header button"))
+    expect boxes.size == 9 and boxes.all(box => is_in_view(box, width, height))
+    for i, box in boxes { expect not boxes[..i].any(other => other.overlaps(box)) }
+    expect not tab.overflows_horizontally(css("header h1, header button"))
+  }
+}

@@ -50,6 +50,16 @@ pub fn open_with_prints() -> BrowserTab {
   tab
 }
 
+pub const first_message = "never leave the cream near the cat"
+
+// Nothing is stamped until the test waits.
+pub fn open_commission() -> BrowserTab {
+  tab = open_game()
+  tab.click("Commissions")
+  tab.click(first_message)
+  tab
+}
+
 // Reads a square from text that ends as "A at line 2, square 5" does.
 fn square_in(text: Str) -> Int {
   numbers = text.replace(",", "").words().list().filter_map(word => word.to_int())

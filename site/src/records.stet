@@ -1,23 +1,38 @@
-// The best that the player has done on each folio, which the browser keeps.
+// The best that the player has done on each folio and each of the ten commissions, which the
+// browser keeps.
 import json { Json }
 import storage
-import ./rules/folios { Folio }
+import ./rules/jobs { Job }
 import ./rules/score { Stars, Tally }
 
 pub data Best { points: Int = 0, stars: Stars = 0 }
 Best is Json
 
-data Records { by_folio: Map<Text, Best> = Map() }
+data Records { by_folio: Map<Text, Best> = Map(), by_commission: Map<Text, Best> = Map() }
 Records is Json
 
 live saved = storage.slot("cat-helps-write.records", Records {})
 
-pub fn best(folio: Folio) -> Best { @saved.value.by_folio.get(folio.name) else Best {} }
+pub fn best(job: Job) -> Best {
+  match job {
+    :plain(folio) => @saved.value.by_folio.get(folio.name) else Best {}
+    :offered(offer) => @saved.value.by_commission.get(offer.name) else Best {}
+    :own(_, _) => Best {}
+  }
+}
 
-pub fn enter(folio: Folio, tally: Tally) {
-  @saved.change(records => {
-    edit record = records.by_folio.get_or_insert(folio.name, Best {})
-    record.points = max(record.points, tally.points)
-    record.stars = max(record.stars, tally.stars(folio.goal))
-  })
+pub fn enter(job: Job, tally: Tally) {
+  latest = Best { points: tally.points, stars: tally.stars(job.folio().goal) }
+  match job {
+    :plain(folio) => @saved.change(records => improve(edit records.by_folio, folio.name, latest))
+    :offered(offer) =>
+      @saved.change(records => improve(edit records.by_commission, offer.name, latest))
+    :own(_, _) => {}
+  }
+}
+
+fn improve(edit results: Map<Text, Best>, name: Str, latest: Best) {
+  edit record = results.get_or_insert(name, Best {})
+  record.points = max(record.points, latest.points)
+  record.stars = max(record.stars, latest.stars)
 }

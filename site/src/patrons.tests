@@ -1,0 +1,76 @@
+import test_tabs { css }
+import ./player { desk_of, first_message, open_commission, open_game, text_of, type_keys }
+
+with test_tabs
+
+test "the list has ten commissions, two for each folio, with their best stars" {
+  tab = open_game()
+  tab.store(:local, "cat-helps-write.records", `{"by_commission":{"feed":{"points":5,"stars":2}}}`)
+  tab.click("Commissions")
+  expect tab.texts(css(".offer i")).size == 10 and tab.texts(css(".offer i"))[0] == first_message
+  expect tab.texts(css(".offer > span")) == [
+    "Lauds ☆☆☆", "Lauds ☆☆☆", "Terce ★★☆", "Terce ☆☆☆", "Nones ☆☆☆", "Nones ☆☆☆", "Vespers ☆☆☆",
+    "Vespers ☆☆☆", "Matins ☆☆☆", "Matins ☆☆☆",
+  ]
+}
+
+test "choosing a commission starts its folio with its message, and a folio's button goes back" {
+  tab = open_game()
+  tab.click("Commissions")
+  tab.click("who let the kitten into the ink")
+  type_keys(tab, "who ")
+  expect text_of(tab, ".ledger dd").starts_with("23|0 of 28|0")
+  expect text_of(tab, "header [aria-current=true]") == "Commissions"
+  tab.click("Matins")
+  tab.click("Start afresh")
+  type_keys(tab, "who ")
+  expect text_of(tab, ".ledger dd") == "3|0 of 28|0"
+}
+
+test "a half-written page is only given up for a commission after a question" {
+  tab = open_game()
+  type_keys(tab, "the cat")
+  before = desk_of(tab)
+  tab.click("Commissions")
+  tab.click(first_message)
+  (answer, writing) = each(("Keep writing", "the cat never"), ("Start afresh", "never"))
+  expect desk_of(tab) == before
+  tab.click(answer)
+  type_keys(tab, " never ")
+  expect text_of(tab, "#lines li") == writing
+}
+
+test "a commission keeps its own best result, and its message when it's written again" {
+  set_time_limit(120s)
+  tab = open_commission()
+  type_keys(tab, "never/leave/a/a/a/a/a/")
+  expect text_of(tab, "#best") == "Your best on this commission is 51 points."
+  tab.click("Write it again")
+  type_keys(tab, "never/a/a/a/a/a/a/")
+  tab.reload()
+  expect text_of(tab, ".ledger dd").starts_with("26|")
+  expect text_of(tab, "#best") == "Your best on this commission is 51 points."
+  tab.click("Commissions")
+  tab.click("the abbot has fur on his robe")
+  type_keys(tab, "a/a/a/a/a/a/a/")
+  expect text_of(tab, "#best") == "Your best on this commission is 1 point."
+  tab.click("Lauds")
+  type_keys(tab, "a/a/a/a/a/a/a/")
+  expect text_of(tab, "#best") == "Your best at Lauds is 1 point."
+}
+
+test "a page and results that were stored before there were commissions still open" {
+  tab = open_game()
+  kept = """
+    \{"page":\{"folio":"terce","written":[\{"start":0,"text":"never"}],"quill":6,"typed":"ca",
+    "prints":[\{"square":11,"letter":108}],"cheeses":2,"paid_line":0},
+    "changed_at":"2027-01-01T00:00:00Z"}
+    """
+  tab.store(:unsent, "cat-helps-write.page", kept)
+  tab.store(:local, "cat-helps-write.records", `{"by_folio":{"lauds":{"points":60,"stars":1}}}`)
+  tab.reload()
+  expect text_of(tab, "[aria-current=true]") == "Terce ☆☆☆"
+    and text_of(tab, "#stars-lauds") == "★☆☆"
+  expect text_of(tab, "#lines li") == "never" and text_of(tab, ".ledger dd") == "5|0 of 14|0"
+  expect tab.is_visible("Ask the mouse (2 left)")
+}

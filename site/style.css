@@ -9,6 +9,7 @@
   --radius: 6px;
   --gold: #f0c455;
   --cream: #f5e8c8;
+  --rubric: #ff9a85;
   --faded: #c4ae8c;
   --edge: rgb(240 196 85 / 0.22);
 }

@@ -4,6 +4,7 @@ import widgets/dialog
 import ./book { Colophon, Contents }
 import ./drawer
 import ./easel { Easel }
+import ./errand { Errand }
 import ./game
 import ./help { HelpButton, Welcome }
 import ./keyboard { Keyboard }
@@ -34,6 +35,7 @@ view Page() {
     </div>
     <aside>
       <Ledger/>
+      <Errand/>
       if drawer.has_failed {
         <small role="alert">"This browser can’t keep your page."</small>
       }

@@ -50,23 +50,31 @@ pub view Rating(stars: Stars) {
   </span>
 }
 
-table verdict(stars: Stars) -> Str {
-  3    => "“Flawless. And to think they told me you kept a cat.”"
-  2    => "“A handsome page. I shall hold my thumb over the blots.”"
-  1    => "“There is promise here. There is also fur.”"
-  else => "“Which of you was holding the quill?”"
+// A clean page only stops at two stars if its message is unfinished.
+table verdict(stars: Stars, is_clean: Bool) -> Str {
+  3 | _     => "“Flawless. And to think they told me you kept a cat.”"
+  2 | true  => "“A spotless page. If only it said all that was asked.”"
+  2 | false => "“A handsome page. I shall hold my thumb over the blots.”"
+  1 | _     => "“There is promise here. There is also fur.”"
+  _ | _     => "“Which of you was holding the quill?”"
 }
 
 pub view Colophon() {
   live stars = game.tally.stars(game.folio.goal)
+  live third_star = if game.job is :plain(_) {
+    "leave no blots"
+  } else {
+    "deliver all seven words with no blots"
+  }
+
   live best = records.best(game.job).points.with_noun("point", "points")
 
   <section class="colophon" aria-label="The finished page">
     <h2>"The abbot inspects your page"</h2>
     <Rating stars={@stars}/>
-    <p class="verdict">{verdict(@stars)}</p>
+    <p class="verdict">{verdict(@stars, game.tally.blots == 0)}</p>
     <p>
-      "Gild {game.folio.goal / 2} for one star, {game.folio.goal} for two, and leave no blots for three."
+      "Gild {game.folio.goal / 2} for one star, {game.folio.goal} for two, and {@third_star} for three."
     </p>
     <p id="best">
       match game.job {

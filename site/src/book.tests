@@ -1,5 +1,12 @@
+import json
 import test_tabs { BrowserTab, becomes_true, wait }
-import ./player { desk_of, open_game, open_with_prints, play_perfectly, text_of, type_keys }
+import ./player {
+  desk_of, first_message, open_game, open_with_prints, play_perfectly, text_of, type_keys,
+}
+import ./rules/grid { Letter, Print }
+import ./rules/helpers { commission_after, plan_from, press }
+import ./rules/hints { Mouse }
+import ./rules/keeping { Desk }
 
 with test_tabs
 
@@ -119,4 +126,55 @@ test "two tabs that are open at once keep each other's records" {
     type_keys(first, "a/a/a/a/a/a/a/")
     expect text_of(first, "#best") == "Your best at {title} is {points} points."
   }
+}
+
+// Opens the first commission with one line left to write, and ten capitals once that's done.
+fn open_nearly_finished() -> BrowserTab {
+  var page = commission_after("")
+  for line, word in first_message.words().list()[..5] {
+    plan = plan_from(18 * line, "{word} it has")
+    for gilded in plan[1..] {
+      letter: Letter = gilded.text[1]
+      expect page.stamp(Print { square: gilded.start + 1, letter }, plan)
+    }
+  }
+
+  press(edit page, "never it has/leave it has/the it has/cream it has/near it has/the/")
+  kept = json.encode(keeping.keep(Desk { folio: :lauds, page, mouse: Mouse() }))
+  tab = open_game()
+  tab.store(
+    :unsent,
+    "cat-helps-write.page",
+    "\{\"changed_at\":\"2020-01-01T00:00:00Z\",\"page\":{kept}}",
+  )
+  tab.store(:local, "cat-helps-write.records", `{"by_folio":{"lauds":{"points":5,"stars":1}}}`)
+  tab.reload()
+  tab
+}
+
+test "a clean commission needs all seven words for its third star, and the abbot knows why" {
+  set_time_limit(120s)
+  (keys, stars, verdict) = each(
+    ("cats/", "★★☆", "“A spotless page. If only it said all that was asked.”"),
+    ("cat/", "★★★", "“Flawless. And to think they told me you kept a cat.”"),
+  )
+  tab = open_nearly_finished()
+  type_keys(tab, keys)
+  expect text_of(tab, ".ledger dd").ends_with("|10 of 10|0")
+  expect text_of(tab, ".colophon .rating") == stars and text_of(tab, ".verdict") == verdict
+  expect tab.is_visible(
+    "Gild 5 for one star, 10 for two, and deliver all seven words with no blots for three."
+  )
+  tab.reload()
+  tab.click("Commissions")
+  expect text_of(tab, "#about-cream") == "Lauds {stars}" and text_of(tab, "#stars-lauds") == "★☆☆"
+  expect text_of(tab, "#about-robe") == "Lauds ☆☆☆"
+}
+
+test "the abbot still speaks of the blots on a page that has them" {
+  set_time_limit(120s)
+  tab = open_nearly_finished()
+  expect becomes_true(10s, () => text_of(tab, "#prints-waiting li") != "")
+  type_keys(tab, "cat/")
+  expect text_of(tab, ".verdict") == "“A handsome page. I shall hold my thumb over the blots.”"
 }

@@ -37,6 +37,7 @@ pub fn desk_of(tab: BrowserTab) -> List<Text> {
   parts = [
     "[aria-current=true]", "#lines li", "#draft", "#prints-waiting li", "#prints-gilded li",
     "#prints-blotted li", "#whisper", ".ledger dd", "aside > button", ".colophon",
+    ".errand li",
   ]
   parts.map(part => text_of(tab, part))
 }

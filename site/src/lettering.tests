@@ -1,7 +1,9 @@
 // What a player would read on the canvas.
 import test_tabs { BrowserTab, TestColor, becomes_true, css, open_blank_tab, wait }
 import ./picture { Picture }
-import ./player { open_game, open_with_prints, play_good_word, screens, type_keys, waiting_prints }
+import ./player {
+  open_commission, open_game, open_with_prints, play_good_word, screens, type_keys, waiting_prints,
+}
 import ./reader { Hand, Mark, Reader, contrast, difference }
 import ./rules/grid { Print }
 import ./rules/helpers { page_after }
@@ -183,5 +185,53 @@ test "the saved picture shows the finished page, with its capital and its blot" 
   expect reader.color(1, 12, 0.0, 0.0) == TestColor { r: 0x4a, g: 0x36, b: 0x29, a: 255 }
   for i, line in ["quick", "brown fox", "jumps", "over a", "lazy", "dog"] {
     expect reader.text(:inked, i + 2, 1, 18) == line.pad_end(18)
+  }
+}
+
+test "only the word that delivers a line's turns red, and not until it's inked" {
+  set_time_limit(180s)
+  tab = open_commission()
+  reader = Reader(tab)
+  type_keys(tab, "cats never never leave")
+  wait(6s)
+  expect reader.text(:delivered, 1, 1, 16) == "     never      "
+  expect reader.text(:inked, 1, 1, 16) == "cats       never"
+  expect reader.underlines(1) == "     _____        "
+  expect reader.text(:typed, 2, 1, 5) == "leave" and reader.underlines(2).is_blank()
+}
+
+test "in the saved picture, each delivered word is red and underlined, and no other is" {
+  set_time_limit(300s)
+  tab = open_blank_tab()
+  tab.add_touch_screen()
+  tab.resize(390, 700)
+  tab.visit("/")
+  tab.set_frame_rate(4)
+
+  // The N will be gilded, and the S will be a blot in "cream".
+  kept = """
+    \{"changed_at": "2020-01-01T00:00:00Z", "page": \{"folio": "lauds", "quill": 0, "typed": "",
+    "written": [], "prints": [\{"square": 12, "letter": 110}, \{"square": 57, "letter": 115}],
+    "cheeses": 3, "message": ["never", "leave", "the", "cream", "near", "the", "cat"]}}
+    """
+  tab.store(:unsent, "cat-helps-write.page", kept)
+  tab.reload()
+  type_keys(tab, "the cat and never leave leave/cat/cream/so near/then/cats cat/")
+  wait(2s)
+  tab.click("Save a picture")
+  expect becomes_true(5s, () => tab.downloads().size == 1)
+  reader = Reader.of_saved(Picture(tab.downloads()[0].body))
+  ruled = ["            _____", "_____", "", "_____", "   ____", "", "     ___"]
+  for i, marks in ruled { expect reader.underlines(i + 1) == marks.pad_end(18) }
+  expect reader.letter(:gilded, 1, 13) == "N" and reader.text(:delivered, 1, 14, 17) == "ever"
+  expect reader.color(4, 4, 0.0, 0.0) == TestColor { r: 0x4a, g: 0x36, b: 0x29, a: 255 }
+  expect reader.text(:delivered, 4, 1, 3) == "cre"
+    and reader.text(:inked, 1, 1, 11) == "the cat and"
+  for (line, red, black) in [
+    (2, "leave", "      leave"), (3, "", "cat"), (5, "   near", "so"), (6, "", "then"),
+    (7, "     cat", "cats"),
+  ] {
+    expect reader.text(:delivered, line, 1, 11) == red.pad_end(11)
+    expect reader.text(:inked, line, 1, 11) == black.pad_end(11)
   }
 }

@@ -9,6 +9,7 @@ import ./picture { Picture }
 // and tilted.
 pub table Hand | color: Int | slack: Int | size: F64 | drop: F64 | strays: Int {
   inked        | 0x2e1d14   | 140        | 46.0      | 0.0       | 5
+  delivered    | 0xc4140e   | 120        | 46.0      | 0.0       | 5
   typed        | 0x1f4694   | 110        | 46.0      | 0.0       | 5
   pencilled    | 0xb3a48c   | 45         | 46.0      | 0.0       | 5
   stamped      | 0xfff6dc   | 400        | 33.0      | 5.5       | 24
@@ -62,6 +63,18 @@ fn whole(position: F64) -> Int {
 pub fn Reader.text(self, hand: Hand, line: Int, first: Int, last: Int) -> Text {
   var found = ""
   for square in first..=last { found.add(@letter(hand, line, square)) }
+  found
+}
+
+// A "_" for each of a line's squares that's underlined in red, and a space for the others. It
+// looks between the ornaments that hang from a capital.
+pub fn Reader.underlines(self, line: Int) -> Text {
+  var found = ""
+  for square in 1..=18 {
+    is_ruled = [-9.0, 9.0].all(x => difference(@color(line, square, x, 26.5), Hand.delivered.color) < 60)
+    found.push(if is_ruled { '_' } else { ' ' })
+  }
+
   found
 }
 

@@ -12,6 +12,7 @@ pub const vellum = "#f5e8c8"
 pub const gold = "#d9a326"
 pub const pale_gold = "#ffe596"
 pub const vermilion = "#b8301f"
+pub const rubric = "#c4140e"
 pub const lapis = "#24479b"
 pub const verdigris = "#2c7050"
 

@@ -1,6 +1,7 @@
 // Everything on the page, from the bottom layer to the top.
 import browser
 import ../game
+import ../rules/delivery
 import ../rules/folios { Folio }
 import ../rules/grid { Print, Word }
 import ./acrobat
@@ -22,12 +23,18 @@ pub fn draw_backdrop(pen: Pen) {
 }
 
 // The ink that has stopped moving. It only has to be drawn again when this value changes.
-pub data DryInk { folio: Folio, words: List<Word>, prints: List<Print> }
+pub data DryInk { folio: Folio, words: List<Word>, delivered: List<Word>, prints: List<Print> }
 
 pub fn dry_ink() -> DryInk {
+  var words = List<Word>(), delivered = List<Word>()
+  for index, word in game.page.written {
+    if delivery.is_delivery(game.page, index) { delivered.push(word) } else { words.push(word) }
+  }
+
   DryInk {
     folio: game.folio,
-    words: game.page.written,
+    words,
+    delivered,
     prints: game.page.prints.filter(print => is_dry(print)),
   }
 }
@@ -39,6 +46,7 @@ pub fn draw_dry(pen: Pen, dry: DryInk) {
   script.draw_heading(pen, paint.vermilion, title, point(layout.width / 2.0, 60.0), 44.0)
   vines.draw_buds(pen, dry.folio.goal)
   for word in dry.words { writing.draw_word(pen, paint.ink, word) }
+  for word in dry.delivered { writing.draw_delivered(pen, word) }
   for print in dry.prints { draw_print(pen, print) }
 }
 

@@ -21,6 +21,13 @@ pub fn draw_word(pen: Pen, color: Str, word: Word) {
   }
 }
 
+// The rule runs just below the squares, so that a capital or a blot doesn't hide it.
+pub fn draw_delivered(pen: Pen, word: Word) {
+  draw_word(pen, paint.rubric, word)
+  (first, last) = (center_of(word.start), center_of(word.end() - 1))
+  paint.stroke(pen, paint.rubric, 4.0, "M{first.x - 19.0} {first.y + 27.0}H{last.x + 19.0}")
+}
+
 pub fn draw_cursor(pen: Pen, page: Manuscript, time: F64) {
   square = page.draft().end()
   if square >= squares { return }

@@ -52,3 +52,25 @@ li {
   font-size: 0.9rem;
   white-space: nowrap;
 }
+
+@media (width < 35rem) {
+  .offer > span {
+    display: grid;
+    justify-items: end;
+  }
+}
+
+form {
+  display: grid;
+  grid-template-columns: 1fr auto;
+  gap: 0.4rem;
+}
+
+.own-text,
+#refusal { grid-column: 1 / -1 }
+
+#refusal {
+  margin: 0;
+  color: var(--rubric);
+  overflow-wrap: anywhere;
+}

@@ -4,7 +4,13 @@ import ./book { Rating }
 import ./game
 import ./records
 import ./rules/commissions { Commission }
+import ./rules/folios { Folio }
 import ./rules/jobs { Job }
+import ./rules/message { Message }
+
+// These outlast the dialog, so a message isn't lost by answering "Keep writing".
+var own_text = ""
+var own_folio = Folio.lauds
 
 pub view CommissionsButton() {
   var is_open = false
@@ -37,6 +43,7 @@ pub view CommissionsButton() {
           <li><Offer offer={offer} on.choose={close(:offered(offer))}/></li>
         }
       </ul>
+      <OwnMessage on.choose={close(value)}/>
       <button on.click={close(none)}>"Back to the page"</button>
     </dialog.Dialog>
   }
@@ -54,4 +61,39 @@ view Offer(offer: Commission, on.choose) {
       {offer.folio.title}" "<Rating stars={records.best(:offered(offer)).stars}/>
     </span>
   </button>
+}
+
+view OwnMessage(on.choose: Job) {
+  var refusal = ""
+
+  fn submit() {
+    message = Message.parse(@own_text) catch flaw {
+      @refusal = flaw.remark()
+      Window.focus("own-text")
+      Window.scroll_into_view("refusal")
+      return
+    }
+
+    on.choose(:own(@own_folio, message))
+  }
+
+  <form on.submit={submit()}>
+    <label class="own-text">
+      "Or write your own, in seven words"
+      <input
+        id="own-text"
+        autocomplete="off"
+        aria-invalid={@refusal != ""}
+        aria-describedby="refusal"
+        value={edit @own_text}
+      />
+    </label>
+    <p id="refusal" role="alert">{@refusal}</p>
+    <select aria-label="Its folio" value={edit @own_folio}>
+      for folio in Folio.all {
+        <option value={folio.name}>{folio.title}</option>
+      }
+    </select>
+    <button class="primary">"Write my message"</button>
+  </form>
 }

@@ -1,4 +1,4 @@
-import test_tabs { css }
+import test_tabs { BrowserTab, css, wait }
 import ./player { desk_of, first_message, open_commission, open_game, text_of, type_keys }
 
 with test_tabs
@@ -73,4 +73,81 @@ test "a page and results that were stored before there were commissions still op
     and text_of(tab, "#stars-lauds") == "★☆☆"
   expect text_of(tab, "#lines li") == "never" and text_of(tab, ".ledger dd") == "5|0 of 14|0"
   expect tab.is_visible("Ask the mouse (2 left)")
+}
+
+const field = "Or write your own, in seven words"
+
+fn offer_own(tab: BrowserTab, text: Str, folio: Str) {
+  tab.type(field, text)
+  tab.type("Its folio", folio)
+  tab.click("Write my message")
+}
+
+test "a refused message stays to be corrected, and the game stands still meanwhile" {
+  set_time_limit(120s)
+  tab = open_game()
+  tab.click("Terce")
+  type_keys(tab, "the ca")
+  before = desk_of(tab)
+  tab.click("Commissions")
+  for (text, refusal) in [
+    ("happy birthday", "That has 2 words, and a message needs 7."),
+    ("happy birthday my zzz old qqq friend", "“zzz” is not in the word list."),
+  ] {
+    offer_own(tab, text, "Nones")
+    expect text_of(tab, "#refusal") == refusal and tab.value(field) == text
+    expect tab.is_focused(field)
+  }
+
+  type_keys(tab, "t ?</")
+  wait(20s)
+  expect desk_of(tab) == before
+  tab.press("escape")
+  type_keys(tab, "t ")
+  expect text_of(tab, "#lines li") == "the cat"
+}
+
+test "a message of one's own is written at its folio, and comes back unless it's damaged" {
+  set_time_limit(120s)
+  tab = open_game()
+  records = `{"by_folio":{"lauds":{"points":6,"stars":1}},"by_commission":{"cream":{"stars":2}}}`
+  tab.store(:local, "cat-helps-write.records", records)
+  tab.click("Terce")
+  type_keys(tab, "the ")
+  tab.click("Commissions")
+  offer_own(tab, "  Happy birthday, my dear old FURRY friend! ", "Nones")
+  tab.click("Keep writing")
+  tab.click("Commissions")
+  tab.press_in(field, "enter")
+  tab.click("Start afresh")
+  type_keys(tab, "happy ")
+  tab.reload()
+  expect text_of(tab, ".errand li")
+    == "happy delivered|birthday owed|my owed|dear owed|old owed|furry owed|friend owed"
+  expect text_of(tab, ".ledger dd").starts_with("25|0 of 16|0")
+
+  kept = tab.stored(:unsent, "cat-helps-write.page") else panic("no page is kept")
+  tab.store(:unsent, "cat-helps-write.page", kept.replace("furry", "zzz"))
+  tab.reload()
+  expect text_of(tab, "[aria-current=true]") == "Lauds ★☆☆"
+  expect text_of(tab, ".errand") == "" and text_of(tab, "#lines li") == ""
+  tab.click("Commissions")
+  expect text_of(tab, "#about-cream") == "Lauds ★★☆"
+}
+
+test "one's own message sets no record, even if it's the same as one of the ten" {
+  set_time_limit(120s)
+  tab = open_game()
+  tab.click("Commissions")
+  offer_own(tab, first_message, "Lauds")
+  for _ in ["at first", "again"] {
+    type_keys(tab, "never/a/a/")
+    tab.reload()
+    type_keys(tab, "a/a/a/a/")
+    expect text_of(tab, ".ledger dd").starts_with("26|")
+    expect text_of(tab, "#best") == "No best result is kept for a message of your own."
+    tab.click("Write it again")
+  }
+
+  expect tab.stored(:local, "cat-helps-write.records") is none
 }

@@ -89,11 +89,11 @@ dialog {
 @media (width <= 56rem) {
   #desk {
     grid-template-columns: minmax(0, 1fr);
-    padding: 0.4rem 0.25rem 1rem;
+    row-gap: 0.2rem;
+    padding: 0.2rem 0.25rem 1rem;
   }
 
-  #desk > header,
-  aside { padding-inline: 0.5rem }
+  #desk > header { padding-inline: 0.5rem }
 
   h1 { font-size: 1.4rem }
 
@@ -103,6 +103,23 @@ dialog {
     font-size: 1rem;
     line-height: 1.25;
   }
+}
+
+/* Where there's no room beside the page, the score goes above it, and the rest below its keys. */
+@media (width <= 56rem) or ((pointer: coarse) and (height <= 36rem)) {
+  aside { display: contents }
+
+  #desk > aside > * { margin: 0.6rem 0.5rem 0 }
+
+  #desk > header { order: -3 }
+
+  #desk > aside > .ledger {
+    order: -2;
+    margin: 0;
+  }
+
+  .sheet,
+  .errand { order: -1 }
 }
 
 /* Where there are keys on the screen, the page leaves room for them, the remark and the header. */
@@ -123,6 +140,11 @@ dialog {
   aside > button { display: none }
 }
 
+/* On a narrow screen, it leaves room for the score too. */
+@media (width <= 56rem) {
+  canvas { max-width: max(17.5rem, (100svh - 21rem) * 10 / 7) }
+}
+
 /* The title takes two lines where it has to, to leave room for the buttons beside it. */
 @media (width < 45rem) {
   #desk > header { column-gap: 0.25rem }
@@ -137,23 +159,34 @@ dialog {
 
 /* On a phone that's upright, the folios take a row of their own. */
 @media (width < 35rem) {
-  #desk > header { flex-wrap: wrap }
+  #desk > header {
+    flex-wrap: wrap;
+    row-gap: 0;
+  }
 
   #desk > header > nav {
     order: 1;
     flex: 100%;
   }
 
-  canvas { max-width: max(17.5rem, (100svh - 22.5rem) * 10 / 7) }
+  canvas { max-width: max(17.5rem, (100svh - 23.75rem) * 10 / 7) }
 }
 
 /* On a phone that's on its side, that room is beside the page. */
 @media ((width <= 56rem) or (pointer: coarse)) and (width >= 35rem) and (height <= 36rem) {
   #desk {
-    grid-template-columns: minmax(0, 1fr);
-    row-gap: 0.1rem;
+    grid-template-columns: minmax(0, 3fr) minmax(17.5rem, 2fr);
+    grid-template-rows: auto auto minmax(1.4rem, 1fr) auto;
+    align-items: center;
+    gap: 0;
     padding-top: 0.1rem;
   }
+
+  .sheet { display: contents }
+
+  aside > * { grid-column: 1 / -1 }
+
+  #desk > aside > .ledger { grid-area: 2 / 1 }
 
   h1 {
     font-size: 1.15rem;
@@ -161,19 +194,15 @@ dialog {
   }
 
   #remark {
+    grid-area: 2 / 2 / span 2;
     margin: 0;
     line-height: 1.1;
   }
 
-  .sheet {
-    display: grid;
-    grid-template-columns: minmax(0, 3fr) minmax(17.5rem, 2fr);
-    grid-template-rows: minmax(3.3rem, 1fr) auto;
-    align-items: center;
-  }
+  .keyboard { grid-area: 4 / 2 }
 
   canvas {
-    grid-row: span 2;
-    max-width: max(17.5rem, (100svh - 3.25rem) * 10 / 7);
+    grid-area: 3 / 1 / span 2;
+    max-width: max(17.5rem, (100svh - 5.25rem) * 10 / 7);
   }
 }

@@ -59,3 +59,11 @@ kbd {
     color: var(--gold);
   }
 }
+
+/* On the shortest upright phones, the page can't get any smaller to make room for the score. */
+@media (width < 35rem) and (height <= 37rem) {
+  .letters button {
+    height: 2.5rem;
+    min-height: 0;
+  }
+}

@@ -1,5 +1,5 @@
 import test_tabs { BoundingBox, BrowserTab, css, open_blank_tab, wait }
-import ./player { screens, text_of }
+import ./player { first_message, screens, text_of, type_keys }
 
 with test_tabs
 
@@ -113,5 +113,36 @@ test "on every touch screen, the header's buttons are in view and clear of each 
     expect boxes.size == 9 and boxes.all(box => is_in_view(box, width, height))
     for i, box in boxes { expect not boxes[..i].any(other => other.overlaps(box)) }
     expect not tab.overflows_horizontally(css("header h1, header button"))
+  }
+}
+
+test "every touch screen shows the score and the owed word along with the page and its keys" {
+  set_time_limit(300s)
+  tab = open_touch_screen()
+  (start, shown) = each(("Matins", "0|0 of 28|0"), (first_message, "0|0 of 10|0|never"))
+  for (width, height) in screens {
+    tab.resize(width, height)
+    if start == first_message { tab.tap("Commissions") }
+    tab.tap(start)
+    expect text_of(tab, ".ledger dd") == shown
+    (page, keys) = (tab.bounding_box(css("canvas")), tab.bounding_boxes(css(".keyboard button")))
+    (score, remark) =
+      (tab.bounding_boxes(css(".ledger dt, .ledger dd")), tab.bounding_box(css("#remark")))
+    expect page.width >= 280.0 and keys.size >= 29 and score.size >= 6
+    hidden = (keys + score + [page, remark]).count(box => not is_in_view(box, width, height))
+    expect (width, height, hidden) == (width, height, 0)
+    expect score.all(box => not (keys + [page, remark]).any(other => other.overlaps(box)))
+    expect not tab.overflows_horizontally(css("html, .ledger, .ledger dd"))
+  }
+}
+
+test "on a phone, the word that's shown follows the quill" {
+  tab = open_touch_screen()
+  tab.resize(320, 568)
+  tab.tap("Commissions")
+  tab.tap(first_message)
+  for (keys, shown) in [("never ", "Delivered|never"), ("/", "Owed|leave"), ("a/a/a/a/a/a/", "")] {
+    type_keys(tab, keys)
+    expect tab.texts(css(".due > *")).join("|").lower_ascii() == shown.lower_ascii()
   }
 }

@@ -25,3 +25,35 @@ small {
   color: var(--faded);
   font-size: 1rem;
 }
+
+.due { display: none }
+
+/* Where there are keys on the screen, the score is a strip that fits along with them. */
+@media (width <= 56rem) or (pointer: coarse) {
+  .ledger {
+    display: flex;
+    justify-content: center;
+    padding: 0;
+    border: 0;
+    white-space: nowrap;
+  }
+
+  .ledger > div { flex: 0 1 5.5rem }
+
+  dt {
+    font-size: 0.6875rem;
+    letter-spacing: 0.05em;
+    line-height: 1;
+  }
+
+  dd { font-size: 1.1rem }
+
+  small { font-size: 0.85rem }
+
+  .due { display: block }
+
+  .due dd {
+    color: var(--cream);
+    font-style: italic;
+  }
+}

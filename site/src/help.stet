@@ -59,6 +59,13 @@ view Instructions() {
       "A word that’s new to the page also earns a point a letter."
     </li>
     <li><b>"Stuck? "</b>"Press ? and the mouse will solve the line, for a piece of cheese."</li>
+    <li>
+      <b>"A commission has something to say. "</b>
+      "Choose a message of seven words, or write your own, and each line owes one of them. "
+      "Ink that word anywhere on its line, and it turns red and earns 20 more. "
+      "Leave the line without it, and it’s missed. Three stars need all seven. "
+      "The cat leaves room for the word, and the mouse includes it if it can."
+    </li>
   </ul>
 }
 

@@ -89,3 +89,9 @@ test "the welcome goes once a word is inked" {
   type_keys(tab, "so ")
   expect text_of(tab, ".welcome") == ""
 }
+
+test "the instructions explain commissions" {
+  tab = open_game()
+  tab.click("How to play")
+  expect text_of(tab, "dialog li:last-child").starts_with("A commission has something to say.")
+}

@@ -13,7 +13,9 @@ pub view Ledger() {
     // Beside a real keyboard the whole message is in view, so the style sheet hides this.
     if delivery.word_for(game.page, @line) is some(word) {
       <div class="due">
-        <dt>if delivery.owed(game.page, @line) is none { "Delivered" } else { "Owed" }</dt>
+        <dt>
+          if delivery.owed(game.page, @line) is none { "Delivered" } else { "Owed" }
+        </dt>
         <dd>{word}</dd>
       </div>
     }

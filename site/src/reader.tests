@@ -71,7 +71,8 @@ pub fn Reader.text(self, hand: Hand, line: Int, first: Int, last: Int) -> Text {
 pub fn Reader.underlines(self, line: Int) -> Text {
   var found = ""
   for square in 1..=18 {
-    is_ruled = [-9.0, 9.0].all(x => difference(@color(line, square, x, 26.5), Hand.delivered.color) < 60)
+    is_ruled =
+      [-9.0, 9.0].all(x => difference(@color(line, square, x, 26.5), Hand.delivered.color) < 60)
     found.push(if is_ruled { '_' } else { ' ' })
   }
 

@@ -241,10 +241,7 @@ pub fn Manuscript.stamp(edit self, print: Print, plan: [Word]) -> Bool {
   claim if result and @message is some(message) {
     (any word in @written {
       line_of(word.start) == line and word.text == message.words[line]
-    })
-      or (any word in plan {
-        line_of(word.start) == line and word.text == message.words[line]
-      })
+    }) or (any word in plan { word.text == message.words[line] })
   }
 
   // The paw touches no writing, nor the word being typed, however that word is finished.

@@ -78,6 +78,11 @@ pub fn find_plan(page: Manuscript, line: Int, prints: [Print], owed: Text? = non
   claim if agree and result is some(plan) { absorbs_line(plan, line, prints) }
   claim if result is some(plan) { includes(plan, owed) }
 
+  // A line that needs nothing gets an empty plan.
+  claim if result is some(plan) and owed is none and absorbs_line([], line, prints) {
+    plan.is_empty()
+  }
+
   // It only gives up if there's no plan at all.
   claim if result is none and line_of(page.draft().start) <= line <= lines {
     opening = fair_play.opening(page, line)
@@ -133,6 +138,10 @@ pub fn finish_line(page: Manuscript, owed: Text? = none) -> List<Word>? {
     finishes_line(page, page.typed, plan) and includes(plan, owed)
   }
 
+  claim if result is some(plan) and owed is none and finishes_line(page, page.typed, []) {
+    plan.is_empty()
+  }
+
   claim if result is none and page.draft().start == page.quill {
     every plan: List<Word> {
       not (finishes_line(page, page.typed, plan) and includes(plan, owed))
@@ -151,6 +160,7 @@ fn Search.words_from(edit self, column: Int, prefix: Str, owed: Text?) -> List<W
   claim if result is none { not can_finish(@wanted, column, prefix, owed) }
   claim if prefix == "" { are_dead(@dead_ends, @wanted, @owed) }
   claim if result is some(plan) { includes(plan, owed) }
+  claim if result is some(plan) and owed is none and @is_done_at(column) { plan.is_empty() }
   claim if result is some(plan) { is_writable(plan, @line, @line * columns + column, prefix) }
   claim if result is some(plan) {
     every at in column..columns {

@@ -95,6 +95,26 @@ pub proof fn stars_reward_the_better_page(worse: Tally, better: Tally, goal: Int
   claim better.stars(goal) >= worse.stars(goal)
 }
 
+// A delivered word is paid for exactly once, and one that's owed or missed isn't paid for at all.
+pub proof fn delivery_pays_once(page: Manuscript, line: Int) {
+  claim (delivery.standing(page, line) == :delivered) == any index in 0..page.written.size {
+    line_of(page.written[index].start) == line and earns_extra(page, index)
+  }
+
+  claim every later in 0..page.written.size {
+    every earlier in 0..later {
+      line_of(page.written[earlier].start) != line_of(page.written[later].start)
+        or not (earns_extra(page, earlier) and earns_extra(page, later))
+    }
+  }
+
+  if page.written.find_where(
+    word => line_of(word.start) == line and delivery.word_for(page, line) == word.text
+  ) is some(first) {
+    prove earns_extra(page, first)
+  }
+}
+
 // What a word has earned stays the same, whatever is written or stamped later.
 pub proof fn points_are_final(before: Manuscript, after: Manuscript, index: Int) {
   require carries_on(before, after) and 0 <= index < before.written.size

@@ -97,7 +97,6 @@ pub fn find_plan(page: Manuscript, line: Int, prints: [Print], owed: Text? = non
   begun = fair_play.opening(page, line)
   var search = Search { line, owed }
   for at, print in prints {
-    invariant search.line == line and search.owed == owed and search.wanted.size == columns
     invariant every column in 0..columns {
       if search.wanted[column] is some(letter) {
         any asked in prints {

@@ -77,10 +77,25 @@ Prints:
 - A print is gilded exactly when an inked word has its letter in its square. Any other print that
   the quill has passed is a blot. The lists of each kind are complete, and in reading order.
 
+Commissions:
+
+- A page's message is seven listed words, and never changes. The rules above hold with or without
+  one. Reading a typed message into words is only tested.
+- A word counts as delivered exactly when it's inked on its own line, and as missed exactly when the
+  quill has left that line without it. Neither is ever undone. A delivered word pays its 20 points
+  once, and no other word pays them.
+- The cat never spoils a commission. Unless a line's word is already inked on it, the plan that
+  comes with a print includes that word. That too is **checked on every call**.
+- A hint that's paid for includes the owed word whenever any plan for the line does. When the mouse
+  is asked, it says that it left the word out exactly if it did. Saying so when the typing changes
+  the hint is only tested.
+- The owed word is found to have no room exactly when it wouldn't fit after the word being typed.
+  That the warning is then shown is only tested.
+
 Scores and help:
 
-- The points, the counts of capitals and blots, and the stars are as Playing says. What a word has
-  earned never changes, and another capital never costs a star.
+- The points, the counts of capitals and blots, and the stars are as Playing and Commissions say.
+  What a word has earned never changes, and another capital or delivery never costs a star.
 - A suggested word is listed, finishes what's typed, and can be inked there without a new blot.
 - A hint is listed words that carry on from what's typed, and absorb every print that's waiting on
   the line. The search finds such a plan whenever there is one, so the mouse only calls a line
@@ -93,16 +108,16 @@ Coming back:
 
 - Whatever is stored, the page that opens keeps the rules of writing, since it's written afresh by
   the same moves. It has no more than three pieces of cheese.
-- A kept page either comes back with the same folio, words, typing, prints, cheese and paid line,
-  and so the same score, or is refused. That's **checked on every call**.
+- A kept page either comes back with the same folio, message, words, typing, prints, cheese and
+  paid line, and so the same score, or is refused. That's **checked on every call**.
 
 The proofs stop in these places:
 
 - They're about calls that return, so they don't rule out a panic or a hang.
 - They take words.txt as it is. That it has only small letters, eight at most, is tested.
 - They don't cover the vars in game.stet. That a key makes the right move, that the cat is told of
-  each one, that each change is stored, and that only opening a folio or a kept page replaces the
-  page, are only tested.
+  each one, that each change is stored, and that only opening a folio, a commission or a kept page
+  replaces the page, are only tested.
 - Of the drawing, they only say that a print is never lettered with another's capital, and that a
   word's letters are only sent to their own squares. Drawing nothing would pass, and those three
   claims in site/src/art assume that Stet's experimental model of a page is right.
@@ -111,15 +126,17 @@ A cat that never stepped, an empty list of words, or a game that refused every k
 too. So these are **only tested**:
 
 - A scribe who plans each line never has to blot, and at up to eight keys a second meets enough
-  prints for three stars. One who skips lines before the cat's first print may not.
+  prints for three stars, on each folio and each of the ten commissions. One who skips lines before
+  the cat's first print may not. No such promise is made for a message of your own.
+- A page of each plain folio gets the prints, hints and remarks that it did before commissions.
 - The cat's pace and patience, that it never hurries for a slow writer, and that it waits behind a
   dialog.
 - A page that was really played is never refused, and nothing that's stored makes the game panic.
   Coming back after a crash is simulated, and was tried by hand by killing Chromium.
 - The suggestions count every word that they should, as compared with a slow model.
 - The remarks, the saved results, the keys, the question before a fresh page, and the text that the
-  page shows. On sixteen sizes of touch screen, upright and on their sides, the page, its keys and
-  the mouse's button are all in view without scrolling.
+  page shows. On sixteen sizes of touch screen, upright and on their sides, the page, its keys,
+  the mouse's button, the score and the owed word are all in view without scrolling.
 - That a careless scribe meets no panic or hang, over whole pages of random moves.
 - The canvas, by reading back its pixels. All 26 small letters, all 26 on a paw, a few gilded
   capitals and a hint are matched with the tracings in site/src/alphabet.txt. So are the numbers 1
@@ -128,8 +145,9 @@ too. So these are **only tested**:
   cursor, a flower, the cheese and the cat are each found by a pixel or a few.
 
 Those tracings, the heading and the ornaments were only checked by eye. The saved picture is
-decoded, and its letters, a capital and a blot are read in the same way. A test counts the notes
-that are sent to the speaker, with the sound on and off, but nobody has listened to them.
+decoded, and its letters, a capital, a blot and the red, underlined words are read in the same way.
+A test counts the notes that are sent to the speaker, with the sound on and off, but nobody has
+listened to them.
 
 ## Where the brief was silent
 
@@ -143,16 +161,29 @@ that are sent to the speaker, with the sound on and off, but nobody has listened
 - The cat allows itself an extra print after 15 seconds without a word, and another after 30, but
   not before the page's first word. A line break alone doesn't count as a word. It also adds more
   when it has made too few for the folio's goal.
-- The game stands still behind the instructions and the question about a fresh page, so the cat
-  makes no print and loses no patience. If it was in the air, it lands once they're closed.
+- The game stands still behind the instructions, the list of commissions and the question about a
+  fresh page, so the cat makes no print and loses no patience. If it was in the air, it lands once
+  they're closed.
 - The cat moves eight times as fast while the inked words are ahead of two keys a second. A scribe
   who stops to think can save up a line's worth of keys, and type them at any speed.
 - A kept page is refused if a word, the quill or the cheese is where no moves could have left it, or
-  if a print isn't one of its folio's letters, or couldn't have been saved. A fresh Lauds then
-  opens. So taking a word off the list can cost someone their kept page.
+  if a print isn't one of its folio's letters, or couldn't have been saved along with its line's
+  word, or if its message isn't seven listed words. A fresh Lauds then opens. So taking a word off
+  the list can cost someone their kept page.
+- Marks that stand alone in a typed message aren't a word. A message of your own sets no record even
+  if it's the same as one of the ten, and it stays in its field until the game is reloaded.
+- A folio's button, and "On to" on a finished page, always open the plain folio.
+- Room for the owed word is counted in squares, whatever prints are in them. Once there's none, each
+  further word on that line gets the warning. A word that's clicked in the list is inked at once,
+  so it gets none.
+- If a line's prints are done and its word isn't, the mouse's hint stays, but asking again gets the
+  usual answer that there are no prints ahead.
+- Fewer prints are fair on a commission, so the cat thinks of up to 40 for each step, and not 8.
+- On a phone the score is above the page, with the word for the quill's line. The whole message is
+  below the keys.
 - The cat comes back to its puddle, with all of its patience.
 - Each tab carries on with its own page, and the one that changed last is kept, even if the change
-  was the cat's. If nothing can be stored, a line under the score says so.
+  was the cat's. If nothing can be stored, a line beside or below the page says so.
 - The numbers in empty squares are brown italic type, and never smaller than 11 pixels.
 - The list has about 7,000 words of up to eight letters, so some real words are refused. To add
   one, put it in its alphabetical place in site/src/rules/words.txt. It hasn't been checked against
@@ -167,4 +198,5 @@ for a screen reader.
 
 The page uses Stet's look, icons and dialogs. It leaves out widgets/combobox, since words are typed
 on the canvas and not in a field, and Enter has to end the line. It leaves out widgets/shortcuts,
-since nearly every key is text and not a command.
+since nearly every key is text and not a command. It leaves out extra/data_table, since the ten
+commissions are a list of buttons in a fixed order, with nothing to sort or filter.

@@ -18,6 +18,8 @@ test "choosing a commission starts its folio with its message, and a folio's but
   tab = open_game()
   tab.click("Commissions")
   tab.click("who let the kitten into the ink")
+  expect text_of(tab, "#remark")
+    == "It is three in the morning. Gild 28 prints, and give each line its word."
   type_keys(tab, "who ")
   expect text_of(tab, ".ledger dd").starts_with("23|0 of 28|0")
   expect text_of(tab, "header [aria-current=true]") == "Commissions"

@@ -38,6 +38,11 @@ pub fn standing(page: Manuscript, line: Int) -> Standing? {
 
 // The line's word, for as long as it's owed.
 pub fn owed(page: Manuscript, line: Int) -> Text? {
+  claim result is none or result == word_for(page, line)
+  claim if word_for(page, line) is some(text) {
+    (result is none) == (is_inked_on(page, line, text) or page.quill >= (line + 1) * columns)
+  }
+
   if standing(page, line) == :owed { word_for(page, line) } else { none }
 }
 

@@ -39,6 +39,8 @@ ignored, as are the marks .,;:!? at a word's end. No best result is kept for you
   underlined. Anywhere else it's an ordinary word. It's **missed** once the quill leaves the line
   without it.
 - You're warned if inking a word would leave the owed one no room, unless it would also blot.
+  While it has room, the list offers no word that would take that away, and says so if that leaves
+  nothing to offer.
 - The cat has its folio's letters, pace and goal. While a line's word is owed, it only steps there
   if the line can still be finished with that word and no blot.
 - The mouse's hint includes the owed word whenever that can be done without a blot, and stays until
@@ -46,6 +48,22 @@ ignored, as are the marks .,;:!? at a word's end. No best result is kept for you
   still only takes cheese for a line that has prints ahead.
 - Three stars also need all seven words. "Write it again" keeps the message, and so does leaving
   and coming back.
+
+### Changing a word
+
+On a message of your own, any word that's still owed can be changed, as often as you like and at no
+cost. Choose it in the message, by click, tap or keyboard, and type another. The game stands still
+meanwhile, and Escape backs out. The new word is then that line's for every purpose, including
+coming back and "Write it again". Delivered and missed words can't be changed, and nor can any word
+of the ten commissions.
+
+What's typed is read as a message is. It's refused with its reason, and stays to be corrected, if:
+
+- It isn't exactly one listed word.
+- That word is already inked on that line. It would be delivered after the fact, and what a word has
+  earned never changes.
+- The line's prints leave no way to write it there without a blot. They stay where they are, and the
+  cat never spoils a commission.
 
 ## The rules, and how they're kept
 
@@ -174,8 +192,11 @@ listened to them.
   if it's the same as one of the ten, and it stays in its field until the game is reloaded.
 - A folio's button, and "On to" on a finished page, always open the plain folio.
 - Room for the owed word is counted in squares, whatever prints are in them. Once there's none, each
-  further word on that line gets the warning. A word that's clicked in the list is inked at once,
-  so it gets none.
+  further word on that line gets the warning.
+- A changed word has to suit all of its line's prints, even those that the quill has passed, or the
+  page couldn't be kept. If prints are waiting on the quill's line and can still be saved, it also
+  has to suit them from where the quill stands. The word being typed doesn't count, since it can be
+  taken back. Lack of room alone doesn't refuse a change.
 - If a line's prints are done and its word isn't, the mouse's hint stays, but asking again gets the
   usual answer that there are no prints ahead.
 - Fewer prints are fair on a commission, so the cat thinks of up to 40 for each step, and not 8.

@@ -7,6 +7,7 @@ pub view WordList() {
   live shelves = suggestions.shelves(game.page)
   live total = @shelves.sum(shelf => shelf.total)
   live shown = @shelves.sum(shelf => shelf.words.size)
+  live emptied_by = if @shelves.is_empty() { suggestions.emptied_by(game.page) } else { none }
 
   <section class="word-list" aria-label="Word list">
     <h2>
@@ -19,9 +20,12 @@ pub view WordList() {
         for word in shelf.words key word.text { <Choice word={word}/> }
       </div>
     }
+    if @emptied_by is some(owed) {
+      <p>"No word is offered, since “{owed}” needs the room on this line."</p>
+    }
     if game.page.typed.is_empty() {
       <p>"Type a first letter to see words that run through a print."</p>
-    } else if @shelves.is_empty() {
+    } else if @shelves.is_empty() and @emptied_by is none {
       <p>
         "None of the listed words fits here without a blot. Try another beginning, or a new line."
       </p>

@@ -1,5 +1,5 @@
 import test_tabs
-import ./player { open_with_prints, text_of, type_keys }
+import ./player { open_commission, open_game, open_with_prints, text_of, type_keys }
 
 with test_tabs
 
@@ -27,4 +27,36 @@ test "an empty list says why" {
   type_keys(tab, "quil")
   expect text_of(tab, ".shelf") == ""
   expect text_of(tab, ".word-list p").starts_with("None of the listed words fits")
+}
+
+test "the list leaves the owed word its room, and says so if that empties it" {
+  set_time_limit(120s)
+  tab = open_commission()
+  type_keys(tab, "the cat ")
+  expect text_of(tab, ".shelf > span") == "1|2|3|4|5"
+  expect text_of(tab, "[aria-label='5 letters'] button") == "never"
+  type_keys(tab, "nev")
+  expect text_of(tab, ".shelf button") == "never" and text_of(tab, ".word-list p") == ""
+  type_keys(tab, "<<<birth")
+  expect text_of(tab, ".shelf") == ""
+  expect text_of(tab, ".word-list p")
+    == "No word is offered, since “never” needs the room on this line."
+  type_keys(tab, "<<<<<sleep ")
+  expect text_of(tab, ".shelf > span") == "1|2|3|4"
+}
+
+test "it says so before a letter is typed too, when the owed word runs through a print" {
+  set_time_limit(120s)
+  tab = open_game()
+  kept = """
+    \{"changed_at": "2020-01-01T00:00:00Z", "page": \{"folio": "lauds", "quill": 0, "typed": "",
+    "written": [], "prints": [\{"square": 17, "letter": 114}], "cheeses": 3,
+    "message": ["never", "leave", "the", "cream", "near", "the", "cat"]}}
+    """
+  tab.store(:unsent, "cat-helps-write.page", kept)
+  tab.reload()
+  type_keys(tab, "the cat naps ")
+  expect text_of(tab, ".word-list p").starts_with("No word is offered, since “never” needs")
+  type_keys(tab, "n")
+  expect text_of(tab, ".shelf button").lower_ascii() == "never"
 }

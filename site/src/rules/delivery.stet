@@ -1,6 +1,6 @@
 // How a page stands with its message. All of this is read off the writing, so it can't get out of
 // step with it.
-import ./grid { column_of, columns, line_of, start_of_next_line }
+import ./grid { Word, column_of, columns, line_of, start_of_next_line }
 import ./manuscript { Manuscript, carries_on }
 
 pub type Standing = owed | delivered | missed
@@ -58,9 +58,19 @@ pub fn crowded_out(page: Manuscript) -> Text? {
   }
 
   text = try owed(page, line_of(page.quill))
-  draft = page.draft()
-  end = if draft.text == text { draft.end() } else { draft.end() + 1 + text.size }
-  if end > start_of_next_line(page.quill) { text } else { none }
+  if leaves_room(page, page.draft(), text) { none } else { text }
+}
+
+// The word that's owed on the quill's line, for as long as it would fit there.
+pub fn owed_with_room(page: Manuscript) -> Text? {
+  text = try owed(page, line_of(page.quill))
+  if column_of(page.quill) + text.size <= columns { text } else { none }
+}
+
+// Whether `due` would be on the quill's line, or still fit there, once `next` was inked.
+pub fn leaves_room(page: Manuscript, next: Word, due: Str) -> Bool {
+  end = if next.text == due { next.end() } else { next.end() + 1 + due.size }
+  end <= start_of_next_line(page.quill)
 }
 
 // Whether this one of the inked words is the one that delivered its line's.

@@ -1,5 +1,6 @@
 // The listed words that are shown beside the page.
-import ./grid { Print, Word, place, squares }
+import ./delivery
+import ./grid { Print, Word, column_of, columns, line_of, place, squares }
 import ./lexicon
 import ./manuscript { Manuscript }
 
@@ -20,9 +21,16 @@ pub spec fn is_harmless(page: Manuscript, word: Word) -> Bool {
     }
 }
 
+// If the owed word fits on the quill's line, this is that word, or both fit with a space between.
+spec fn spares_owed_word(page: Manuscript, word: Word) -> Bool {
+  due = delivery.owed(page, line_of(page.quill)) else return true
+  free = columns - column_of(page.quill)
+  due.size > free or word.text == due or word.text.size + 1 + due.size <= free
+}
+
 // These fit the line, finish what's typed, and blot nothing. Thinking of a word for a print is the
 // game, so one that absorbs a print is only offered once the player has begun it.
-fn offered(page: Manuscript) -> List<Word> {
+fn fitting(page: Manuscript) -> List<Word> {
   claim every word in result {
     if 1 <= word.text.size <= lexicon.longest_word { is_harmless(page, word) }
   }
@@ -37,9 +45,25 @@ fn offered(page: Manuscript) -> List<Word> {
     }))
 }
 
+// A click inks a word with no warning, so none of these takes the owed word's room.
+fn offered(page: Manuscript) -> List<Word> {
+  due = delivery.owed_with_room(page) else return fitting(page)
+  fitting(page).filter(word => delivery.leaves_room(page, word, due))
+}
+
+// The owed word, if the list is only empty because that needs the room.
+pub fn emptied_by(page: Manuscript) -> Text? {
+  due = try delivery.owed_with_room(page)
+  if offered(page).is_empty() and not fitting(page).is_empty() { due } else { none }
+}
+
 pub fn shelves(page: Manuscript) -> List<Shelf> {
   claim every shelf in result {
     every word in shelf.words { word.text.size == shelf.length and is_harmless(page, word) }
+  }
+
+  claim every shelf in result {
+    every word in shelf.words { spares_owed_word(page, word) }
   }
 
   all = offered(page)

@@ -92,6 +92,7 @@ spec fn Cat.aims_fairly(self, page: Manuscript) -> Bool {
 pub fn Cat.advance(edit self, edit page: Manuscript, seconds: F64) -> Print? {
   claim page.written == old page.written and page.typed == old page.typed
   claim page.quill == old page.quill and carries_on(old page, page)
+  claim page.message == old page.message
   claim page.prints
     == if result is some(print) { old page.prints + [print] } else { old page.prints }
   claim if (old self).aims_fairly(old page) { @aims_fairly(page) }

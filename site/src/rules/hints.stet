@@ -46,6 +46,7 @@ pub fn Mouse.ask(edit self, edit page: Manuscript) -> Answer {
   claim is_hint or (identical(self, old self) and identical(page, old page))
   claim page.written == old page.written and page.prints == old page.prints
   claim page.quill == old page.quill and carries_on(old page, page)
+  claim page.message == old page.message
 
   // A piece of cheese is only taken for a hint, and only once for a line.
   spec is_paid = old @paid_line == line_of(old page.quill)

@@ -1,7 +1,9 @@
-// What a page was begun as.
+// What a page is being written as.
 import ./commissions { Commission }
 import ./folios { Folio }
+import ./manuscript { Manuscript }
 import ./message { Message }
+import ./rewording { Objection }
 
 // A player's own message is never one of the ten, even if it has the same words.
 pub type Job = plain(Folio) | offered(Commission) | own(Folio, Message)
@@ -28,4 +30,17 @@ pub fn Job.message(self) -> Message? {
     :offered(offer) => offer.message()
     :own(_, message) => message
   }
+}
+
+// Changes a line's word to the one that was typed, on the page and for whenever it's written again.
+pub fn Job.reword(edit self, edit page: Manuscript, line: Int, typed: Str) {
+  // The ten commissions always keep their messages.
+  claim if old self is not :own(_, _) { fails }
+  claim if fails { identical(self, old self) and identical(page, old page) }
+  claim if succeeds { self is :own(_, _) and @message() == page.message }
+  claim @folio() == (old self).folio()
+
+  :own(folio, _) = copy self else fail Objection.not_own
+  page.reword(line, message.parse_word(typed))
+  self = Job(folio, page.message, true)
 }

@@ -1,10 +1,12 @@
 // One page of writing. Only this file can change one, so its claims hold everywhere.
+import ./delivery
 import ./fair_play
 import ./grid {
-  Letter, Print, Word, column_of, columns, line_of, place, squares, start_of_next_line,
+  Letter, Print, Word, column_of, columns, line_of, lines, place, squares, start_of_next_line,
 }
 import ./lexicon
 import ./message { Message }
+import ./rewording
 
 // Why the quill wouldn't do as it was asked.
 pub type Refusal = no_room | no_word | unlisted | empty_line
@@ -40,11 +42,12 @@ pub type Manuscript {
   // These cover methods that are added later, too. So none can get around the checks in `stamp`.
   claim every method { carries_on(old self, self) }
   claim every method except [stamp] { @prints == old @prints }
+  claim every method except [reword] { @message == old @message }
 
 // What any change to a page has to leave alone. Words and prints are only ever added, and only
 // where the quill hadn't yet been.
 pub spec fn carries_on(before: Manuscript, after: Manuscript) -> Bool {
-  after.message == before.message
+  keeps_settled_words(before, after)
     and after.quill >= before.quill
     and after.written.size >= before.written.size
     and after.prints.size >= before.prints.size
@@ -54,6 +57,18 @@ pub spec fn carries_on(before: Manuscript, after: Manuscript) -> Bool {
     and (every i, print in after.prints {
       if i < before.prints.size { print == before.prints[i] } else { print.square >= before.quill }
     })
+}
+
+// A line's word only changes while it's owed, and never to one that's already inked on that line.
+spec fn keeps_settled_words(before: Manuscript, after: Manuscript) -> Bool {
+  was = before.message else return after.message is none
+  now = after.message else return false
+  every line in 0..lines {
+    now.words[line] == was.words[line]
+      or (before.quill < (line + 1) * columns
+        and not delivery.is_inked_on(before, line, was.words[line])
+        and not delivery.is_inked_on(before, line, now.words[line]))
+  }
 }
 
 // So what holds of one change holds of any number of them.
@@ -165,6 +180,21 @@ pub fn Manuscript.break_line(edit self) {
   if @typed.is_empty() and column_of(@quill) == 0 { fail Refusal.empty_line }
   if not @typed.is_empty() { @ink_word() }
   if column_of(@quill) != 0 { @quill = start_of_next_line(@quill) }
+}
+
+// Gives a line another word to owe. Only `Job.reword` knows whose message it is, so go through
+// that.
+pub fn Manuscript.reword(edit self, line: Int, word: Str) {
+  proved require lexicon.is_listed(word)
+  claim identical(self, Manuscript { ..old self, message: @message })
+  claim if fails { identical(self, old self) } else { delivery.owed(self, line) == word }
+  claim every other in 0..lines {
+    other == line or delivery.word_for(self, other) == delivery.word_for(old self, other)
+  }
+
+  message = @message else fail rewording.Objection.not_owed
+  if rewording.objection(self, line, word) is some(objection) { fail objection }
+  @message = message.with_word(line, word)
 }
 
 pub fn Manuscript.fate(self, print: Print) -> Fate {

@@ -23,6 +23,14 @@ pub fn Message.new(words: [Text]) -> Message {
 
 pub fn Message.parse(text: Str) -> Message { Message(words_in(text)) }
 
+pub fn Message.with_word(self, line: Int, word: Str) -> Message {
+  proved require lexicon.is_listed(word)
+
+  var words = copy @words
+  words[line] = word
+  Message { words }
+}
+
 // Reads a word that's to replace one of a message's.
 pub fn parse_word(text: Str) -> Text {
   claim if succeeds { lexicon.is_listed(result) }

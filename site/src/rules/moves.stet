@@ -16,6 +16,7 @@ pub type Move =
 // Gives the mouse's answer, if it was asked.
 pub fn apply(move: Move, edit page: Manuscript, edit mouse: Mouse) -> Answer? {
   claim carries_on(old page, page) and page.prints == old page.prints
+  claim page.message == old page.message
   claim move == :ask_mouse or identical(mouse, old mouse)
 
   // A click on a suggested word inks it, and makes no blot.

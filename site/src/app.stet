@@ -4,7 +4,7 @@ import widgets/dialog
 import ./book { Colophon, Contents }
 import ./drawer
 import ./easel { Easel }
-import ./errand { Errand }
+import ./errand { Errand, RewordDialog }
 import ./game
 import ./help { HelpButton, Welcome }
 import ./keyboard { Keyboard }
@@ -49,6 +49,7 @@ view Page() {
         if game.page.written.is_empty() { <Welcome/> }
       }
     </aside>
+    <RewordDialog/>
     <dialog.ConfirmDialog/>
   </main>
 }

@@ -1,5 +1,11 @@
-import test_tabs { wait }
-import ./player { open_commission, open_game, text_of, type_keys }
+import test_tabs { BrowserTab, css, wait }
+import ./player {
+  begin_own, desk_of, first_message, greeting, open_commission, open_game, text_of, type_keys,
+  waiting_prints,
+}
+import ./reader { Reader }
+import ./rules/helpers { commission_after, press }
+import ./rules/planner
 
 with test_tabs
 
@@ -62,4 +68,176 @@ test "the mouse says that its hint has lost the word, whether or not it's asked 
   type_keys(tab, "never ")
   expect text_of(tab, ".ledger dd").starts_with("33|0 of 10|1")
   expect text_of(tab, "#prints-blotted li") == "N at line 1, square 13"
+}
+
+// Nothing is stamped until the test waits.
+fn open_greeting() -> BrowserTab {
+  tab = open_game()
+  begin_own(tab)
+  tab
+}
+
+fn message_of(tab: BrowserTab) -> Text { tab.texts(css(".errand i")).join(" ") }
+fn points_of(tab: BrowserTab) -> Text { text_of(tab, ".ledger div:first-child dd") }
+fn choose(tab: BrowserTab, word: Str) { tab.click(css(".errand button i", text: word)) }
+
+fn offer(tab: BrowserTab, typed: Str) {
+  tab.type(css("#new-word"), typed)
+  tab.click("Change the word")
+}
+
+fn change(tab: BrowserTab, word: Str, typed: Str) {
+  choose(tab, word)
+  offer(tab, typed)
+}
+
+test "a later line's word is changed for nothing, and only the new one is delivered" {
+  set_time_limit(120s)
+  tab = open_greeting()
+  type_keys(tab, "happy ")
+  change(tab, "old", " GOOD! ")
+  expect message_of(tab) == "happy birthday my dear good furry friend"
+  expect text_of(tab, "#remark") == "Line 5 now owes “good”."
+  expect points_of(tab) == "25" and tab.is_visible("Ask the mouse (3 left)")
+  type_keys(tab, "/happy/happy/happy/old ")
+  expect points_of(tab) == "28"
+  type_keys(tab, "good ")
+  expect points_of(tab) == "52" and text_of(tab, ".errand .is-current") == "good delivered"
+}
+
+test "the quill's own word is changed by click or by keys, and the typing carries on" {
+  set_time_limit(120s)
+  tab = open_greeting()
+  type_keys(tab, "the ca")
+  if each("click", "keys") == "click" {
+    change(tab, "happy", "merry")
+  } else {
+    for _ in 0..20 {
+      if not tab.is_focused("Change “happy”, owed on line 1") { tab.press("tab") }
+    }
+
+    type_keys(tab, "/merry/")
+  }
+
+  expect text_of(tab, "#draft") == "Typing “ca” at line 1, square 5"
+  type_keys(tab, "t merry ")
+  expect text_of(tab, "#lines li") == "the cat merry" and points_of(tab) == "31"
+  wait(500ms)
+  expect Reader(tab).text(:delivered, 1, 9, 13) == "merry"
+  expect Reader(tab).underlines(1) == "        _____     "
+}
+
+test "a word that's delivered or missed can't be changed, and each of the others can" {
+  set_time_limit(120s)
+  tab = open_greeting()
+  type_keys(tab, "happy /cat/")
+  expect text_of(tab, ".errand li").starts_with("happy delivered|birthday missed|my owed")
+  expect text_of(tab, ".errand button i") == "my|dear|old|furry|friend"
+  for word in ["my", "dear", "old", "furry", "friend"] { change(tab, word, "cat") }
+  expect message_of(tab) == "happy birthday cat cat cat cat cat"
+}
+
+test "a refused word stays to be corrected, and the game stands still until it's left" {
+  set_time_limit(120s)
+  tab = open_greeting()
+  type_keys(tab, "ca")
+  before = desk_of(tab)
+  choose(tab, "old")
+  for (typed, refusal) in [
+    ("zzz", "“zzz” is not in the word list."),
+    ("very old", "That has 2 words, and a line owes just one."),
+    ("", "That has 0 words, and a line owes just one."),
+  ] {
+    offer(tab, typed)
+    expect text_of(tab, "#objection") == refusal and tab.value(css("#new-word")) == typed
+    expect tab.is_focused(css("#new-word"))
+  }
+
+  type_keys(tab, "good ?<")
+  wait(40s)
+  if each("escape", "button") == "escape" { tab.press("escape") } else { tab.click("Leave it") }
+  expect desk_of(tab) == before and message_of(tab) == greeting
+  type_keys(tab, "t ")
+  expect text_of(tab, "#lines li") == "cat"
+
+  // The next change starts with a clean slate.
+  choose(tab, "my")
+  expect tab.value(css("#new-word")) == "" and text_of(tab, "#objection") == ""
+}
+
+test "a changed message comes back, earns three stars, and is the one that's written again" {
+  set_time_limit(180s)
+  changed = "happy birthday my dear old furry cat"
+  tab = open_greeting()
+  type_keys(tab, "happy ")
+  change(tab, "friend", "pal")
+  change(tab, "pal", "cat")
+  before = desk_of(tab)
+  tab.reload()
+  expect desk_of(tab) == before and message_of(tab) == changed
+
+  var mirror = commission_after("happy ", changed)
+  while not mirror.is_full() {
+    wait(4s)
+    line = line_of(mirror.quill)
+    plan = planner.find_plan(mirror, line, waiting_prints(tab), delivery.owed(mirror, line))
+      else panic("an unfair line")
+    keys = "{plan.first()?.text else "a"} "
+    type_keys(tab, keys)
+    press(edit mirror, keys)
+  }
+
+  expect text_of(tab, ".colophon .rating") == "★★★"
+  expect tab.stored(:local, "cat-helps-write.records") is none
+  tab.click("Write it again")
+  expect tab.texts(css(".errand button i")).join(" ") == changed
+}
+
+test "the first commission keeps its message, even after a copy of it has been changed" {
+  set_time_limit(120s)
+  tab = open_commission()
+  expect tab.count(css(".errand button")) == 0
+  begin_own(tab, first_message)
+  change(tab, "cream", "fish")
+  expect message_of(tab) == "never leave the fish near the cat"
+  tab.click("Commissions")
+  tab.click(first_message)
+  tab.reload()
+  expect message_of(tab) == first_message and tab.count(css(".errand button")) == 0
+}
+
+test "the warnings and the list follow the new word at once" {
+  set_time_limit(120s)
+  tab = open_greeting()
+  type_keys(tab, "the cat naps")
+  change(tab, "happy", "kitten")
+  expect text_of(tab, "#remark") == "Careful: “naps” would leave no room for “kitten” on line 1."
+  expect text_of(tab, ".word-list p").starts_with("No word is offered, since “kitten” needs")
+}
+
+test "among prints, a word that would spoil the line is refused, and the hint follows another" {
+  set_time_limit(120s)
+  tab = open_game()
+  kept = """
+    \{"changed_at": "2020-01-01T00:00:00Z", "page": \{"folio": "lauds", "quill": 0, "typed": "",
+    "written": [], "prints": [\{"square": 8, "letter": 104}, \{"square": 9, "letter": 97}],
+    "cheeses": 3, "is_own": true,
+    "message": ["happy", "birthday", "my", "dear", "old", "furry", "friend"]}}
+    """
+  tab.store(:unsent, "cat-helps-write.page", kept)
+  tab.reload()
+  type_keys(tab, "the ?")
+  before = desk_of(tab)
+  choose(tab, "happy")
+  for (typed, objection) in [("the", Objection.already_inked), ("birthday", Objection.spoiled)] {
+    offer(tab, typed)
+    expect text_of(tab, "#objection") == objection.remark and desk_of(tab) == before
+  }
+
+  offer(tab, "merry")
+  expect text_of(tab, "#whisper").contains(" merry") and tab.is_visible("Ask the mouse (2 left)")
+  expect text_of(tab, "#prints-waiting li") == "H at line 1, square 9|A at line 1, square 10"
+  after = desk_of(tab)
+  tab.reload()
+  expect desk_of(tab) == after
 }

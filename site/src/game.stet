@@ -98,6 +98,15 @@ pub fn play(move: Move) {
   }
 }
 
+// If this fails, nothing has changed.
+pub fn reword(line: Int, typed: Str) {
+  before = kept()
+  @job.reword(edit @page, line, typed)
+  if kept() != before { drawer.put(kept()) }
+  @cat.notice_writing(@page)
+  @reaction = remarks.for_rewording(@page, @whisper, line)
+}
+
 // The quill has moved on, past these prints.
 fn settle(passed: [Print]) {
   @reaction = remarks.for_passing(@page, passed)

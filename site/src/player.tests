@@ -61,6 +61,14 @@ pub fn open_commission() -> BrowserTab {
   tab
 }
 
+pub const greeting = "happy birthday my dear old furry friend"
+
+pub fn begin_own(tab: BrowserTab, text: Str = greeting) {
+  tab.click("Commissions")
+  tab.type("Or write your own, in seven words", text)
+  tab.click("Write my message")
+}
+
 // Reads a square from text that ends as "A at line 2, square 5" does.
 fn square_in(text: Str) -> Int {
   numbers = text.replace(",", "").words().list().filter_map(word => word.to_int())

@@ -27,6 +27,12 @@ pub fn for_passing(page: Manuscript, passed: [Print]) -> Text? {
   }
 }
 
+// The new word may call for a warning, which this mustn't hide.
+pub fn for_rewording(page: Manuscript, hint: [Word], line: Int) -> Text? {
+  if warning(page) is not none or hints.leaves_out_word(page, hint) { return none }
+  "Line {line + 1} now owes “{try delivery.owed(page, line)}”."
+}
+
 // What to say when nothing has just happened. A hint follows the typing, so it may have lost the
 // owed word since the mouse was asked.
 pub fn advice(page: Manuscript, hint: [Word] = []) -> Text {

@@ -39,6 +39,9 @@ action close() {
   @chosen = none
   await next_draw()
   game.focus_desk()
+
+  // On a phone the message is below the keys, so the page was scrolled away to reach it.
+  Window.scroll("html", 0, 0)
 }
 
 pub view RewordDialog() {

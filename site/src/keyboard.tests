@@ -1,5 +1,5 @@
 import test_tabs { BoundingBox, BrowserTab, css, open_blank_tab, wait }
-import ./player { first_message, screens, text_of, type_keys }
+import ./player { begin_own, first_message, screens, text_of, type_keys }
 
 with test_tabs
 
@@ -145,4 +145,34 @@ test "on a phone, the word that's shown follows the quill" {
     type_keys(tab, keys)
     expect tab.texts(css(".due > *")).join("|").lower_ascii() == shown.lower_ascii()
   }
+}
+
+fn tap_letters(tab: BrowserTab, letters: Str) {
+  for letter in letters.chars {
+    tab.tap(if letter == ' ' { "Ink the word" } else { "Letter {letter}" })
+  }
+}
+
+test "a word is changed by touch, and then the page, its keys and the new word are in view" {
+  set_time_limit(180s)
+  (width, height) = each((320, 568), (800, 360))
+  tab = open_touch_screen()
+  tab.resize(width, height)
+  begin_own(tab)
+  tap_letters(tab, "the ca")
+  for (button, owed) in [("Leave it", "happy"), ("Change the word", "merry")] {
+    tab.scroll_by(css("html"), 0.0, 300.0)
+    expect not is_in_view(tab.bounding_box(css("canvas")), width, height)
+    tab.tap("Change “happy”, owed on line 1")
+    expect is_in_view(tab.bounding_box(css("dialog")), width, height)
+    tab.type(css("#new-word"), "merry")
+    tab.tap(button)
+    expect text_of(tab, ".due dd") == owed
+    boxes = tab.bounding_boxes(css("canvas, .due dt, .due dd, .keyboard button"))
+    expect boxes.size == 33 and boxes.all(box => is_in_view(box, width, height))
+  }
+
+  tap_letters(tab, "t merry ")
+  expect text_of(tab, "#lines li") == "the cat merry"
+  expect text_of(tab, ".ledger dd") == "31|0 of 10|0|merry"
 }

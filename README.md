@@ -172,7 +172,7 @@ listened to them.
 - A word that outgrows its line moves whole to the next, and comes back if it's shortened. On the
   last line, the extra letter is refused.
 - A word that fills its line needs no space. Spaces can't be doubled, and no line can be left empty.
-- An inked word is final. Space and Enter don't repeat while they're held.
+- An inked word is final. Space, Enter and Escape don't repeat while they're held.
 - A hint takes back the word being typed. If that word has moved down, the hint is for the line that
   it left, and if there's nothing to save there, the mouse waits until it's inked or taken back.
 - A line that has a blot, or a print that can't be saved, gets no more prints.

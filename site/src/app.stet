@@ -76,8 +76,8 @@ fn press(event: KeyEvent) {
   if move is :space | :line_break and not event.target_is_self { return }
   event.prevent_default()
 
-  // If one of them is held, it may be the key that pressed a button and sent the focus here.
-  if move is :space | :line_break and event.repeat { return }
+  // A key that's held may be the one that pressed a button or left a dialog, and sent the focus here.
+  if move is :space | :line_break | :erase_word and event.repeat { return }
   game.play(move)
 }
 

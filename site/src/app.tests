@@ -1,5 +1,5 @@
 import test_tabs { BrowserTab }
-import ./player { open_game, open_with_prints, text_of, type_keys }
+import ./player { begin_own, open_game, open_with_prints, text_of, type_keys }
 
 with test_tabs
 
@@ -86,6 +86,19 @@ test "holding a key on any button writes just what pressing it does" {
   tab.focus(button)
   hold(tab, key)
   expect text_of(tab, "#draft") == "Typing “{typed}” at line 1, square {square}"
+}
+
+test "holding the key that ends a change of word leaves the typing alone" {
+  set_time_limit(120s)
+  (key, first_word) = each(("enter", "merry"), ("escape", "happy"))
+  tab = open_game()
+  begin_own(tab)
+  type_keys(tab, "the a")
+  tab.click("Change “happy”, owed on line 1")
+  type_keys(tab, "merry")
+  hold(tab, key)
+  expect text_of(tab, "#draft") == "Typing “a” at line 1, square 5"
+  expect text_of(tab, ".errand .is-current i") == first_word and text_of(tab, "dialog") == ""
 }
 
 test "Backspace repeats while it's held" {

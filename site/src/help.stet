@@ -64,7 +64,8 @@ view Instructions() {
       "Choose a message of seven words, or write your own, and each line owes one of them. "
       "Ink that word anywhere on its line, and it turns red and earns 20 more. "
       "Leave the line without it, and it’s missed. Three stars need all seven. "
-      "The cat leaves room for the word, and the mouse includes it if it can."
+      "The cat leaves room for the word, and the mouse includes it if it can. "
+      "In a message of your own, choose any word that’s still owed to change it, at no cost."
     </li>
   </ul>
 }

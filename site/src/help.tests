@@ -94,4 +94,6 @@ test "the instructions explain commissions" {
   tab = open_game()
   tab.click("How to play")
   expect text_of(tab, "dialog li:last-child").starts_with("A commission has something to say.")
+  expect text_of(tab, "dialog li:last-child")
+    .contains("choose any word that’s still owed to change")
 }

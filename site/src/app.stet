@@ -76,7 +76,7 @@ fn press(event: KeyEvent) {
   if move is :space | :line_break and not event.target_is_self { return }
   event.prevent_default()
 
-  // A key that's held may be the one that pressed a button or left a dialog, and sent the focus here.
+  // A held key may be the one that pressed a button or left a dialog, and sent the focus here.
   if move is :space | :line_break | :erase_word and event.repeat { return }
   game.play(move)
 }

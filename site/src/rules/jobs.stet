@@ -1,7 +1,9 @@
 // What a page is being written as.
 import ./commissions { Commission }
+import ./delivery
 import ./folios { Folio }
-import ./manuscript { Manuscript }
+import ./grid { lines }
+import ./manuscript { Manuscript, carries_on }
 import ./message { Message }
 import ./rewording { Objection }
 
@@ -39,6 +41,15 @@ pub fn Job.reword(edit self, edit page: Manuscript, line: Int, typed: Str) {
   claim if fails { identical(self, old self) and identical(page, old page) }
   claim if succeeds { self is :own(_, _) and @message() == page.message }
   claim @folio() == (old self).folio()
+
+  // Nothing else on the page changes, and no word is delivered, missed or owed again by it.
+  claim page.written == old page.written and page.typed == old page.typed
+  claim page.quill == old page.quill and page.prints == old page.prints
+  claim carries_on(old page, page)
+  claim every other in 0..lines {
+    delivery.standing(page, other) == delivery.standing(old page, other)
+      and (other == line or delivery.word_for(page, other) == delivery.word_for(old page, other))
+  }
 
   :own(folio, _) = copy self else fail Objection.not_own
   page.reword(line, message.parse_word(typed))

@@ -186,6 +186,10 @@ pub fn Manuscript.break_line(edit self) {
 // that.
 pub fn Manuscript.reword(edit self, line: Int, word: Str) {
   proved require lexicon.is_listed(word)
+  claim succeeds
+    == (delivery.owed(old self, line) is not none
+      and not delivery.is_inked_on(old self, line, word)
+      and rewording.suits_prints(old self, line, word))
   claim identical(self, Manuscript { ..old self, message: @message })
   claim if fails { identical(self, old self) } else { delivery.owed(self, line) == word }
   claim every other in 0..lines {

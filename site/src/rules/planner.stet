@@ -49,6 +49,13 @@ pub spec fn includes(plan: [Word], owed: Text?) -> Bool {
   owed is none or any word in plan { word.text == owed }
 }
 
+// From the start of this line, the plan could be written, has the word, and absorbs every print.
+pub spec fn solves_line(plan: [Word], line: Int, prints: [Print], word: Text) -> Bool {
+  is_writable(plan, line, line * columns, "")
+    and absorbs_line(plan, line, prints)
+    and includes(plan, word)
+}
+
 // With these letters typed, the player could write this plan, and it would absorb every print
 // that's waiting on the quill's line.
 pub spec fn finishes_line(page: Manuscript, typed: Str, plan: [Word]) -> Bool {

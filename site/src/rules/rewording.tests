@@ -38,9 +38,9 @@ test change_after {
   "the cat sleep ", 1, "birthday" => "birthday birthday my dear old furry friend"
 }
 
-// Stamps the letters that the sentence has in these columns.
-fn stamp_under(edit page: Manuscript, line: Int, sentence: Str, columns: [Int]) {
-  for column in columns {
+// Stamps the letters that the sentence has in the chosen columns.
+fn stamp_under(edit page: Manuscript, line: Int, sentence: Str, chosen: [Int]) {
+  for column in chosen {
     print = Print { square: 18 * line + column, letter: sentence[column] }
     expect page.stamp(print, plan_from(18 * line, sentence))
   }

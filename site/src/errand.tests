@@ -241,3 +241,17 @@ test "among prints, a word that would spoil the line is refused, and the hint fo
   tab.reload()
   expect desk_of(tab) == after
 }
+
+// It takes off after a second, and a leap takes just over half of one.
+test "a cat that's in the air keeps its course if its print suits the new word" {
+  set_time_limit(120s)
+  tab = open_greeting()
+  tab.set_frame_rate(20)
+  wait(1100ms)
+  expect waiting_prints(tab).is_empty()
+  change(tab, "happy", "so")
+  wait(500ms)
+
+  // If it weren't told, its plan would lack the new word, and it would have to leap again.
+  expect waiting_prints(tab).map(print => line_of(print.square)) == [0]
+}

@@ -97,8 +97,16 @@ Prints:
 
 Commissions:
 
-- A page's message is seven listed words, and never changes. The rules above hold with or without
-  one. Reading a typed message into words is only tested.
+- A page's message is seven listed words. No key, print or hint changes it, and a change of word is
+  always refused on the ten commissions. The rules above hold with or without a message. Reading a
+  typed message or word is only tested.
+- A line can be given another listed word exactly when its own is still owed, the new one isn't
+  inked on it, and its prints suit the new one, as "Where the brief was silent" has it. A line with
+  no prints suits any word. That the word is the one that was typed is only tested.
+- Changing a word leaves the inked words, the quill, the word being typed, the prints and the other
+  six words as they were, and delivers or misses nothing. The code that does it isn't given the
+  mouse or its cheese. The page and "Write it again" then have the same message. A change that's
+  refused changes nothing.
 - A word counts as delivered exactly when it's inked on its own line, and as missed exactly when the
   quill has left that line without it. Neither is ever undone. A delivered word pays its 20 points
   once, and no other word pays them.
@@ -114,7 +122,8 @@ Scores and help:
 
 - The points, the counts of capitals and blots, and the stars are as Playing and Commissions say.
   What a word has earned never changes, and another capital or delivery never costs a star.
-- A suggested word is listed, finishes what's typed, and can be inked there without a new blot.
+- A suggested word is listed, finishes what's typed, and can be inked there without a new blot. If
+  the owed word has room, it's that word or leaves it room.
 - A hint is listed words that carry on from what's typed, and absorb every print that's waiting on
   the line. The search finds such a plan whenever there is one, so the mouse only calls a line
   hopeless, or free of prints, when that's true of the line that shows the word being typed.
@@ -133,9 +142,10 @@ The proofs stop in these places:
 
 - They're about calls that return, so they don't rule out a panic or a hang.
 - They take words.txt as it is. That it has only small letters, eight at most, is tested.
-- They don't cover the vars in game.stet. That a key makes the right move, that the cat is told of
-  each one, that each change is stored, and that only opening a folio, a commission or a kept page
-  replaces the page, are only tested.
+- They don't cover the vars in game.stet. That a key makes the right move, that a word is only
+  changed by `Job.reword`, that the cat is told of each move and new word, that each change is
+  stored, and that only opening a folio, a commission or a kept page replaces the page, are only
+  tested.
 - Of the drawing, they only say that a print is never lettered with another's capital, and that a
   word's letters are only sent to their own squares. Drawing nothing would pass, and those three
   claims in site/src/art assume that Stet's experimental model of a page is right.
@@ -149,9 +159,13 @@ too. So these are **only tested**:
 - A page of each plain folio gets the prints, hints and remarks that it did before commissions.
 - The cat's pace and patience, that it never hurries for a slow writer, and that it waits behind a
   dialog.
-- A page that was really played is never refused, and nothing that's stored makes the game panic.
-  Coming back after a crash is simulated, and was tried by hand by killing Chromium.
-- The suggestions count every word that they should, as compared with a slow model.
+- A page that was really played is never refused, however its words were changed, and nothing that's
+  stored makes the game panic. Coming back after a crash is simulated, and was tried by hand by
+  killing Chromium.
+- The suggestions count every word that they should, and blame the owed word for an empty list just
+  when they should, as compared with a slow model.
+- Changing a word by click, keys and touch, and that a phone then shows the page, its keys and the
+  owed word. No phone's own keyboard was tried.
 - The remarks, the saved results, the keys, the question before a fresh page, and the text that the
   page shows. On sixteen sizes of touch screen, upright and on their sides, the page, its keys,
   the mouse's button, the score and the owed word are all in view without scrolling.
@@ -179,9 +193,9 @@ listened to them.
 - The cat allows itself an extra print after 15 seconds without a word, and another after 30, but
   not before the page's first word. A line break alone doesn't count as a word. It also adds more
   when it has made too few for the folio's goal.
-- The game stands still behind the instructions, the list of commissions and the question about a
-  fresh page, so the cat makes no print and loses no patience. If it was in the air, it lands once
-  they're closed.
+- The game stands still behind the instructions, the list of commissions, a change of word and the
+  question about a fresh page, so the cat makes no print and loses no patience. If it was in the
+  air, it lands once they're closed.
 - The cat moves eight times as fast while the inked words are ahead of two keys a second. A scribe
   who stops to think can save up a line's worth of keys, and type them at any speed.
 - A kept page is refused if a word, the quill or the cheese is where no moves could have left it, or
@@ -190,6 +204,7 @@ listened to them.
   the list can cost someone their kept page.
 - Marks that stand alone in a typed message aren't a word. A message of your own sets no record even
   if it's the same as one of the ten, and it stays in its field until the game is reloaded.
+  Changing a word doesn't change that field.
 - A folio's button, and "On to" on a finished page, always open the plain folio.
 - Room for the owed word is counted in squares, whatever prints are in them. Once there's none, each
   further word on that line gets the warning.
@@ -201,7 +216,7 @@ listened to them.
   usual answer that there are no prints ahead.
 - Fewer prints are fair on a commission, so the cat thinks of up to 40 for each step, and not 8.
 - On a phone the score is above the page, with the word for the quill's line. The whole message is
-  below the keys.
+  below the keys. A word is changed there, and the screen then scrolls back to the page.
 - The cat comes back to its puddle, with all of its patience.
 - Each tab carries on with its own page, and the one that changed last is kept, even if the change
   was the cat's. If nothing can be stored, a line beside or below the page says so.
@@ -218,6 +233,7 @@ drawer.stet stores it, and most of the other files are views. transcript.stet de
 for a screen reader.
 
 The page uses Stet's look, icons and dialogs. It leaves out widgets/combobox, since words are typed
-on the canvas and not in a field, and Enter has to end the line. It leaves out widgets/shortcuts,
-since nearly every key is text and not a command. It leaves out extra/data_table, since the ten
-commissions are a list of buttons in a fixed order, with nothing to sort or filter.
+on the canvas and not in a field, and Enter has to end the line. A message and a changed word go in
+plain fields, since they're read as free text and not picked from a list. It leaves out
+widgets/shortcuts, since nearly every key is text and not a command. It leaves out extra/data_table,
+since the ten commissions are a list of buttons in a fixed order, with nothing to sort or filter.

@@ -31,10 +31,6 @@ spec fn spares_owed_word(page: Manuscript, word: Word) -> Bool {
 // These fit the line, finish what's typed, and blot nothing. Thinking of a word for a print is the
 // game, so one that absorbs a print is only offered once the player has begun it.
 fn fitting(page: Manuscript) -> List<Word> {
-  claim every word in result {
-    if 1 <= word.text.size <= lexicon.longest_word { is_harmless(page, word) }
-  }
-
   waiting = page.prints_that_are(:waiting)
   start = page.draft().start
   lexicon.starting_with(page.typed)
@@ -47,6 +43,10 @@ fn fitting(page: Manuscript) -> List<Word> {
 
 // A click inks a word with no warning, so none of these takes the owed word's room.
 fn offered(page: Manuscript) -> List<Word> {
+  claim every word in result {
+    if 1 <= word.text.size <= lexicon.longest_word { is_harmless(page, word) }
+  }
+
   due = delivery.owed_with_room(page) else return fitting(page)
   fitting(page).filter(word => delivery.leaves_room(page, word, due))
 }

@@ -67,7 +67,9 @@ What's typed is read as a message is. It's refused with its reason, and stays to
 
 ## The rules, and how they're kept
 
-These are **proved**, by the claims in site/src/rules. Only manuscript.stet can change a page.
+These are **proved**, by the claims in site/src/rules, except where a rule says that a part is only
+tested. **Checked on every call** means that the game checks its own answer as it runs, and drops a
+bad one. What's proved there is that nothing bad gets past the check.
 
 Writing:
 
@@ -88,25 +90,27 @@ Prints:
 - The cat only adds a print along with a plan: listed words that carry on from what's written and
   typed on its line, and absorb all of that line's other prints too. So a line with a blot gets no
   more. If the word being typed can only be finished by moving down to that line, the plan begins
-  with it. The square and the plan are **checked on every call**, and the proof is that the checks
-  let no unfair print through.
-- Once the cat has been told of the writing, it's only pouncing on a square where it may land.
+  with it. The square and the plan are **checked on every call**.
+- If your writing makes its square unfair while the cat is in the air, it turns away.
 - However much it hurries, each print passes those same checks, and leaves the cat standing on it.
 - A print is gilded exactly when an inked word has its letter in its square. Any other print that
-  the quill has passed is a blot. The lists of each kind are complete, and in reading order.
+  the quill has passed is a blot. The lists of waiting, gilded and blotted prints, which a screen
+  reader is given, are complete and in reading order.
 
 Commissions:
 
-- A page's message is seven listed words. No key, print or hint changes it, and a change of word is
-  always refused on the ten commissions. The rules above hold with or without a message. Reading a
-  typed message or word is only tested.
-- A line can be given another listed word exactly when its own is still owed, the new one isn't
-  inked on it, and its prints suit the new one, as "Where the brief was silent" has it. A line with
-  no prints suits any word. That the word is the one that was typed is only tested.
+- A page's message is seven listed words, and no key, print or hint changes it. The rules above hold
+  with or without a message. Reading a typed message or word is only tested.
+- The ten commissions keep their messages. It's proved that a change of word is refused on any page
+  that isn't marked as your own. That the ten are never marked so, when they're opened or come back,
+  is only tested.
+- On a message of your own, a word can be changed exactly when it's still owed, and the new one is
+  listed, isn't already inked on that line, and can be written with that line's prints. Even blots
+  count as prints here, and a line with no prints takes any word. That the word you type is put to
+  this rule, and becomes the line's word, is only tested.
 - Changing a word leaves the inked words, the quill, the word being typed, the prints and the other
-  six words as they were, and delivers or misses nothing. The code that does it isn't given the
-  mouse or its cheese. The page and "Write it again" then have the same message. A change that's
-  refused changes nothing.
+  six words as they were, and delivers or misses nothing. "Write it again" then has the page's new
+  message. A change that's refused changes nothing. That it costs no cheese is only tested.
 - A word counts as delivered exactly when it's inked on its own line, and as missed exactly when the
   quill has left that line without it. Neither is ever undone. A delivered word pays its 20 points
   once, and no other word pays them.
@@ -123,10 +127,11 @@ Scores and help:
 - The points, the counts of capitals and blots, and the stars are as Playing and Commissions say.
   What a word has earned never changes, and another capital or delivery never costs a star.
 - A suggested word is listed, finishes what's typed, and can be inked there without a new blot. If
-  the owed word has room, it's that word or leaves it room.
+  the owed word has room, it's that word or leaves it room. Room only means enough squares, so after
+  a suggested word there may be no way to save the later prints, or to deliver without a blot.
 - A hint is listed words that carry on from what's typed, and absorb every print that's waiting on
   the line. The search finds such a plan whenever there is one, so the mouse only calls a line
-  hopeless, or free of prints, when that's true of the line that shows the word being typed.
+  hopeless, or sees no prints ahead, when that's true of the line that shows the word being typed.
 - The mouse starts with three pieces of cheese. One pays for a whole line, and a refusal costs
   neither cheese nor typing.
 - The empty squares up to a line's next print are numbered by the length of a word that ends there.
@@ -136,22 +141,23 @@ Coming back:
 - Whatever is stored, the page that opens keeps the rules of writing, since it's written afresh by
   the same moves. It has no more than three pieces of cheese.
 - A kept page either comes back with the same folio, message, words, typing, prints, cheese and
-  paid line, and so the same score, or is refused. That's **checked on every call**.
+  paid hint, and so the same score, or is refused. That's **checked on every call**. Nothing is
+  proved about keeping your best results.
 
 The proofs stop in these places:
 
 - They're about calls that return, so they don't rule out a panic or a hang.
 - They take words.txt as it is. That it has only small letters, eight at most, is tested.
-- They don't cover the vars in game.stet. That a key makes the right move, that a word is only
-  changed by `Job.reword`, that the cat is told of each move and new word, that each change is
-  stored, and that only opening a folio, a commission or a kept page replaces the page, are only
-  tested.
+- They don't cover game.stet, which ties the rules to the screen. So it's only tested that each key
+  and button makes the right move, that the cat is told of each move and new word, and that each
+  change is stored. It's also only tested that nothing but opening a folio, a commission or a kept
+  page replaces the page.
 - Of the drawing, they only say that a print is never lettered with another's capital, and that a
   word's letters are only sent to their own squares. Drawing nothing would pass, and those three
   claims in site/src/art assume that Stet's experimental model of a page is right.
 
-A cat that never stepped, an empty list of words, or a game that refused every kept page, would pass
-too. So these are **only tested**:
+The proofs would also pass a cat that never stepped, a list that suggested nothing, or a game that
+refused every kept page or every change of word. So these are **only tested**:
 
 - A scribe who plans each line never has to blot, and at up to eight keys a second meets enough
   prints for three stars, on each folio and each of the ten commissions. One who skips lines before

@@ -65,3 +65,70 @@ All of this was on the built site in Chromium, except the last, which ran on the
   All earned three stars, and the fewest capitals were 29, for a goal of 28.
 
 No other browser, real phone or screen reader was tried.
+
+## 2027-01-08, a second look, of 58cf9f9
+
+The code is that of the review above, so its bugs stand. Three more were found, none in the rules.
+The last two are small.
+
+### Bugs
+
+**1. After the browser's graphics restart, the page stays blank, and so does its saved picture.**
+
+- Input: in a window of 1920 by 1080, write "the cat", "sat on" and "my book" on three lines. Then
+  restart Chromium's GPU process, as a driver reset would, by sending `Browser.crashGpuProcess` over
+  the DevTools protocol. The tab lives on, and the canvas gets `contextlost` and `contextrestored`.
+- Right answer: the page is drawn as before, since the browser has given the canvas back. "Save a
+  picture" saves the finished page, as README.md says.
+- What it did: the parchment, the ruled squares, the heading and every inked word vanished. The
+  prints, the cat and the mouse were left on the bare desk, too small and out of place. Inking
+  another word brought the writing back as dark brown on dark brown, with no squares to count. On a
+  finished page, "Save a picture" saved only the cat, the mouse and the cheese, with no warning.
+  "On to Terce" then replaced that page, and still had no parchment 30 seconds later. The parchment
+  was lost in all four runs, one of them on a touch screen of 390 by 700. Reloading puts it right,
+  and so did turning that screen.
+
+**2. If the clock is set back, one tab's page replaces another's.**
+
+- Input: open the game in two windows. Write three lines in the second. In the first, start Terce
+  and ink "dog". Set the clock back five minutes, to before the second was opened, and type "d" in
+  the first. The clock was moved by shifting `Date.now` in both.
+- Right answer: the second window keeps its three lines, as it did until the clock moved. README.md
+  says that "each tab carries on with its own page".
+- What it did: the second window's page became "dog" with "d" being typed, and no question was
+  asked. The three lines were gone.
+
+**3. In a light high-contrast theme, the current folio's button can't be read.**
+
+- Input: open the game with `forced-colors: active` and `prefers-color-scheme: light` emulated.
+- Right answer: "Lauds" is as readable as the other buttons, which are black on white.
+- What it did: it was pale cream, rgb(245 232 200), on near white, and looked disabled. On a
+  commission, the same happened to "Commissions". The buttons still work.
+
+### For the owner to decide
+
+1. **Your own message can be lost with no question.** Open "happy birthday my dear old furry friend"
+   as your own, ink nothing, reload, and click Terce. The message is gone, and its field is empty.
+   README.md only promises a question for a half-written page. Should a message count as writing?
+
+### What else was tried, and held
+
+All of this was on the built site in Chromium. The first two ran on a simulated frame clock.
+
+- 58 pages of random play, over all five folios and all ten commissions, against a separate model
+  written in JavaScript. It agreed on the fairness of 1,202 prints, on 248 answers from the mouse
+  and their cheese, on 349 warnings, and on every score and star. None of the 130 hints that were
+  followed, or the 152 words that were clicked, made a blot.
+- Two messages of one's own at Matins, one of them seven eight-letter words, at 2, 8 and 16 keys a
+  second. README.md makes no promise for these, but all 24 pages earned three stars.
+- Double clicks and double taps whose second half lands on a new button: a commission over "Start
+  afresh", and a page's last word over "On to Terce" or "Write it again". None lost a page, though
+  two taps 450 ms apart count as separate, and do. Holding Enter on a folio's button lost nothing.
+- Typing behind the instructions, the commissions and the question about a fresh page. Typing on
+  after the cat took the focused word out of the list, and after leaving and pressing Back.
+- Two windows finishing pages at once, which kept both results. Storage that filled up during a
+  page, which the game said.
+- Messages with a tab, markup, or one word seven times. One with a no-break space is refused as
+  having six words, which may puzzle someone who pasted it.
+
+No other browser, real phone or screen reader was tried.

@@ -114,6 +114,40 @@ test "each of two tabs has its own page, and the one that changed last is kept" 
   expect text_of(first, "#lines li") == "my dog"
 }
 
+// Waits until the cat has made another print.
+fn watch_the_cat(tab: BrowserTab) {
+  before = waiting_prints(tab)
+  expect becomes_true(40s, () => waiting_prints(tab) != before)
+}
+
+// Gives a tab that has "the", after another has made three lines of it and been closed.
+fn open_old_tab() -> BrowserTab {
+  first = open_game()
+  type_keys(first, "the ")
+  second = open_game()
+  type_keys(second, "cat/sat on/my book/")
+  second.close()
+  watch_the_cat(first)
+  first
+}
+
+test "the cat in an old tab leaves newer writing alone" {
+  set_time_limit(120s)
+  tab = open_old_tab()
+  tab.reload()
+  expect text_of(tab, "#lines li") == "the cat|sat on|my book"
+}
+
+test "an old tab that's written in is kept again, with all of its prints" {
+  set_time_limit(120s)
+  tab = open_old_tab()
+  type_keys(tab, "dog ")
+  watch_the_cat(tab)
+  before = desk_of(tab)
+  tab.reload()
+  expect text_of(tab, "#lines li") == "the dog" and desk_of(tab) == before
+}
+
 test "a page that's damaged or against the rules gives way to a fresh Lauds, and the stars stay" {
   set_time_limit(300s)
   tab = open_game()

@@ -1,3 +1,4 @@
+import random
 import test_tabs { BrowserTab, TestColor, becomes_true, wait }
 import ./player { desk_of, open_game, open_with_prints, text_of, type_keys, waiting_prints }
 import ./reader { Reader }
@@ -146,6 +147,82 @@ test "an old tab that's written in is kept again, with all of its prints" {
   before = desk_of(tab)
   tab.reload()
   expect text_of(tab, "#lines li") == "the dog" and desk_of(tab) == before
+}
+
+type Seat = left | right
+type Deed = type_letter | ink_word | turn_page | watch | come_back
+
+// Only the tab that's in front gets frames, so only its cat moves.
+fn expect_last_change_is_kept(deeds: [(Seat, Deed)]) {
+  tabs = [open_game(), open_game()]
+  var kept = desk_of(tabs[0]), played_last: Seat? = none
+
+  // The tabs that have seen all that's been done in the one that was played last.
+  var up_to_date: List<Seat> = [:left, :right]
+  for (seat, deed) in deeds {
+    tab = tabs[Int(seat)]
+    for other in tabs { other.hide() }
+    wait(100ms)
+    tab.show()
+    before = desk_of(tab)
+    match deed {
+      :type_letter => type_keys(tab, "a")
+      :ink_word => type_keys(tab, "<<<<<<<<so ")
+      :turn_page => {
+        tab.click(if before[0].starts_with("Terce") { "Nones" } else { "Terce" })
+        if tab.is_visible("Start afresh") { tab.click("Start afresh") }
+      }
+      :watch => wait(2s)
+      :come_back => {
+        tab.reload()
+        expect desk_of(tab) == kept
+        up_to_date.push(seat)
+        if played_last == seat { played_last = none }
+        continue
+      }
+    }
+
+    if deed != :watch { played_last = seat }
+    if desk_of(tab) == before { continue }
+    if played_last == seat { up_to_date = [seat] }
+    if up_to_date.has(seat) { kept = desk_of(tab) }
+  }
+
+  expect desk_of(open_game()) == kept
+}
+
+test "whatever is done in two tabs, the page that was changed last is kept" {
+  set_time_limit(300s)
+  var rng = random.new(each(0..3)), deeds = List<(Seat, Deed)>()
+  for _ in 0..16 {
+    deed = if rng.below(3) == 0 { Deed.watch } else { Deed.all[rng.below(Deed.all.size)] }
+    deeds.push((Seat.all[rng.below(2)], deed))
+  }
+
+  expect_last_change_is_kept(deeds)
+}
+
+test "whatever is done in one tab, the other's cat then leaves it alone" {
+  set_time_limit(300s)
+  deed = each(Deed.type_letter, :ink_word, :turn_page)
+  expect_last_change_is_kept([
+    (:left, :ink_word),
+    (:right, :come_back),
+    (:right, deed),
+    (:left, :watch),
+  ])
+}
+
+test "a tab that's only looked at neither replaces the played one's prints, nor stops them" {
+  set_time_limit(300s)
+  first = each(Seat.left, :right)
+  expect_last_change_is_kept([
+    (:left, :turn_page),
+    (:right, :come_back),
+    (first, :watch),
+    (:left, :watch),
+    (:right, :watch),
+  ])
 }
 
 test "a page that's damaged or against the rules gives way to a fresh Lauds, and the stars stay" {

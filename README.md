@@ -168,6 +168,9 @@ refused every kept page or every change of word. So these are **only tested**:
 - A page that was really played is never refused, however its words were changed, and nothing that's
   stored makes the game panic. Coming back after a crash is simulated, and was tried by hand by
   killing Chromium.
+- Which of two tabs' pages is kept, as compared with a model over random moves, prints and reloads.
+  A browser has no lock on its storage, so a key can still lose to another window's print that
+  comes within a few milliseconds of it.
 - The suggestions count every word that they should, and blame the owed word for an empty list just
   when they should, as compared with a slow model.
 - Changing a word by click, keys and touch, and that a phone then shows the page, its keys and the
@@ -224,8 +227,10 @@ listened to them.
 - On a phone the score is above the page, with the word for the quill's line. The whole message is
   below the keys. A word is changed there, and the screen then scrolls back to the page.
 - The cat comes back to its puddle, with all of its patience.
-- Each tab carries on with its own page, and the one that changed last is kept, even if the change
-  was the cat's. If nothing can be stored, a line beside or below the page says so.
+- Each tab carries on with its own page, and the one that you changed last is kept, with all of its
+  prints. A tab that you've only looked at has its prints kept too, unless the page has changed
+  since in a tab that you've played in. Write in it, and its page is the one that's kept again.
+- If nothing can be stored, a line beside or below the page says so.
 - The numbers in empty squares are brown italic type, and never smaller than 11 pixels.
 - The list has about 7,000 words of up to eight letters, so some real words are refused. To add
   one, put it in its alphabetical place in site/src/rules/words.txt. It hasn't been checked against

@@ -149,6 +149,38 @@ test "an old tab that's written in is kept again, with all of its prints" {
   expect text_of(tab, "#lines li") == "the dog" and desk_of(tab) == before
 }
 
+test "with one tab, a print is kept after a page was refused, or a move couldn't be stored" {
+  set_time_limit(120s)
+  tab = open_game()
+  type_keys(tab, "the ")
+  if each("refused", "full") == "refused" {
+    tab.store(:unsent, key, stored_page(tab).replace(`"the"`, `"zzz"`))
+    tab.reload()
+  } else {
+    tab.set_storage_full(true)
+    type_keys(tab, "cat ")
+    expect text_of(tab, "[role=alert]") != ""
+    tab.set_storage_full(false)
+  }
+
+  watch_the_cat(tab)
+  before = desk_of(tab)
+  tab.reload()
+  expect desk_of(tab) == before
+}
+
+test "a print leaves alone what an older build wrote while this tab was frozen" {
+  set_time_limit(120s)
+  tab = open_game()
+  newer = """
+    \{"changed_at": "2030-01-01T00:00:00Z", "page": \{"folio": "lauds", "quill": 4, "typed": "",
+    "written": [\{"start": 0, "text": "the"}], "prints": [], "cheeses": 3}}
+    """
+  tab.store(:unsent, key, newer, is_heard: false)
+  watch_the_cat(tab)
+  expect stored_page(tab) == newer
+}
+
 type Seat = left | right
 type Deed = type_letter | ink_word | turn_page | watch | come_back
 

@@ -72,7 +72,7 @@ pub fn advance(seconds: F64) {
   @time += seconds
   print = @cat.advance(edit @page, seconds) else return
   @changed_at[print.square] = @time
-  drawer.put(kept())
+  drawer.put_print(kept())
   sound.thump()
 }
 

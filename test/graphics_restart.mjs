@@ -5,6 +5,14 @@ import { openGame, until } from "./chromium.mjs";
 
 // This runs in the page.
 function prelude() {
+  window.pens = new Set();
+  const getContext = HTMLCanvasElement.prototype.getContext;
+  HTMLCanvasElement.prototype.getContext = function (...given) {
+    const pen = getContext.apply(this, given);
+    pens.add(pen);
+    return pen;
+  };
+
   const createObjectURL = URL.createObjectURL;
   URL.createObjectURL = file => createObjectURL(window.saved = file);
 
@@ -33,7 +41,15 @@ const tab = await openGame(`(${prelude})()`);
 async function standStill() {
   await tab.run(`document.querySelector("[aria-label='How to play']").click()`);
   await tab.run(`aSecond().then(shown).then(pixelsOf).then(pixels => { window.before = pixels })`);
-  assert.ok(await tab.run(`before.filter(channel => channel > 150).length > 0.8 * before.length`));
+  const light = await tab.run(`before.filter(channel => channel > 150).length / before.length`);
+  assert.ok(light > 0.8, "there's no parchment");
+}
+
+async function write(keys) {
+  await tab.click("Back to the page");
+  await until("the desk", () => tab.run(`document.activeElement.id == "desk"`));
+  await tab.type(keys);
+  await standStill();
 }
 
 async function restartGraphics() {
@@ -58,11 +74,25 @@ await standStill();
 await restartGraphics();
 await expectWholePage("after a restart");
 
-await tab.click("Back to the page");
-await until("the desk", () => tab.run(`document.activeElement.id == "desk"`));
-await tab.type("a/a/a/a/");
-await standStill();
+// A browser gives its canvases back one at a time, in no set order. So each one that the game has
+// made is given back alone, blank and with a new pen. The next word then puts the hidden ones to use.
+for (let i = 0; i < await tab.run(`pens.size`); i++) {
+  await tab.run(`{
+    const pen = [...pens][${i}];
+    pen.reset();
+    pen.canvas.dispatchEvent(new Event("contextrestored"));
+    aSecond();
+  }`);
+  await expectWholePage(`after canvas ${i} came back`);
+  await write("so ");
+}
+
+await write("/a/a/a/");
+
+// A picture can be asked for before the canvas is back.
+await tab.run(`void next("contextlost").then(() => document.querySelector(".colophon > :last-child").click())`);
 await restartGraphics();
+await expectWholePicture("during a restart");
 await expectWholePage("after a second restart");
 await tab.click("Save a picture");
 await expectWholePicture("after a restart");

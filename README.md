@@ -5,7 +5,7 @@ stamping letters ahead of you. Type words that reach each paw print with that ve
 blossoms into a gilded capital. Miss, and it stays as a blot.
 
     stet run --watch    # serves the page at http://127.0.0.1:8080
-    stet test           # needs Node 22.15 or later, and Chromium
+    stet test --scripts # needs Node 22.15 or later, and Chromium
     stet prove
     stet release        # writes the site to site/dist
 
@@ -184,6 +184,8 @@ refused every kept page or every change of word. So these are **only tested**:
   to 11, with those in numerals.txt. They were traced in Liberation Serif, and a machine that has
   Georgia may misread them. Their size and darkness are measured on each touch screen. A blot, the
   cursor, a flower, the cheese and the cat are each found by a pixel or a few.
+- Within a second of a restart of the browser's graphics, the whole page is drawn again, and a saved
+  picture is whole both during and after it. test/graphics_restart.mjs does that to a real Chromium.
 
 Those tracings, the heading and the ornaments were only checked by eye. The saved picture is
 decoded, and its letters, a capital, a blot and the red, underlined words are read in the same way.

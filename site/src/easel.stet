@@ -17,8 +17,12 @@ pub view Easel() {
 // A full page is too slow to paint on every frame, so its still parts are kept on hidden canvases.
 type Layers { blank: Pen, dry: Pen, shown: Pen, width: F64 = 0.0, painted: scene.DryInk? = none }
 
+// After its graphics restart, a browser gives each canvas back blank, and with a new pen.
+var is_wiped = false
+
 fn animate(canvas: HTMLCanvasElement) {
   var layers = Layers { blank: hidden_pen(), dry: hidden_pen(), shown: pen_for(canvas) }
+  for pen in layers.pens() { pen.canvas.on_contextrestored(_ => @is_wiped = true) }
   var last_frame = await Window.next_frame()
   loop {
     now = await Window.next_frame()
@@ -26,7 +30,9 @@ fn animate(canvas: HTMLCanvasElement) {
     // A hidden tab gets no frames, so a long gap counts as a short one.
     if not is_covered() { game.advance(min(now - last_frame, 250.0) / 1000.0) }
     last_frame = now
-    layers.fit(max(F64(canvas.client_width) * window.device_pixel_ratio, layout.width))
+    width = max(F64(canvas.client_width) * window.device_pixel_ratio, layout.width)
+    if @is_wiped or width != layers.width { layers.start_over(width) }
+    @is_wiped = false
     layers.draw()
   }
 }
@@ -40,11 +46,12 @@ fn pen_for(canvas: HTMLCanvasElement) -> Pen {
 
 fn hidden_pen() -> Pen { pen_for(document.create_element("canvas")) }
 
-fn Layers.fit(edit self, width: F64) {
-  if width == @width { return }
+fn Layers.pens(self) -> List<Pen> { [@blank, @dry, @shown] }
+
+fn Layers.start_over(edit self, width: F64) {
   @width = width
   @painted = none
-  for pen in [@blank, @dry, @shown] { resize(pen, width) }
+  for pen in @pens() { resize(pen, width) }
   scene.draw_backdrop(@blank)
 }
 
@@ -77,9 +84,15 @@ fn resize(pen: Pen, width: F64) {
   pen.line_join = :round
 }
 
+// The picture is painted afresh, since the browser may have taken away the canvas that's shown. A
+// finished page has no numbers in its squares, which are all that would need a canvas on screen.
 pub fn save_picture() {
   name = "the-hour-of-{game.folio.name}.png"
-  canvas = document.element("canvas#manuscript")
-  picture = await canvas.blob("image/png") else return
+  pen = hidden_pen()
+  resize(pen, F64(document.element("canvas#manuscript").width))
+  scene.draw_backdrop(pen)
+  scene.draw_dry(pen, scene.dry_ink())
+  scene.draw_wet(pen)
+  picture = await pen.canvas.blob("image/png") else return
   Files.download(File([picture], name, type: "image/png"))
 }

@@ -1,0 +1,44 @@
+import test_tabs { BrowserTab, TabStorageArea }
+import ./player { open_game, text_of, type_keys }
+import ./rules/commissions { Commission }
+import ./rules/folios { Folio }
+
+with test_tabs
+
+// A browser that's killed can forget all that it stored lately, except in the :unsent area.
+fn crash(tab: BrowserTab) {
+  for area in TabStorageArea.all.filter(area => area != :unsent) {
+    for key in tab.stored_keys(area) { tab.store(area, key, none, is_heard: false) }
+  }
+
+  tab.reload()
+}
+
+fn begin(tab: BrowserTab, job: Job) {
+  if job is :offered(offer) {
+    tab.click("Commissions")
+    tab.click(offer.text)
+  } else {
+    tab.click(job.folio().title)
+  }
+}
+
+test "each folio's and each commission's best result outlasts a crash, once its page is gone" {
+  set_time_limit(300s)
+  jobs = Folio.all.map(folio => Job.plain(folio)) + Commission.all.map(offer => Job.offered(offer))
+  tab = open_game()
+  var bests = List<Text>()
+  for job in jobs {
+    begin(tab, job)
+    type_keys(tab, "so/a/a/a/a/a/a/")
+    bests.push(text_of(tab, "#best"))
+  }
+
+  tab.click("Write it again")
+  crash(tab)
+  for i, job in jobs {
+    begin(tab, job)
+    type_keys(tab, "a/a/a/a/a/a/a/")
+    expect text_of(tab, "#best") == bests[i] and bests[i].ends_with(" is 3 points.")
+  }
+}

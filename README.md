@@ -166,8 +166,9 @@ refused every kept page or every change of word. So these are **only tested**:
 - The cat's pace and patience, that it never hurries for a slow writer, and that it waits behind a
   dialog.
 - A page that was really played is never refused, however its words were changed, and nothing that's
-  stored makes the game panic. Coming back after a crash is simulated, and was tried by hand by
-  killing Chromium.
+  stored makes the game panic.
+- The page and every best result outlast a crash, and results from earlier releases still count.
+  That's simulated, and test/crash.mjs also kills a real Chromium.
 - Which of two tabs' pages is kept, as compared with a model over random moves, prints and reloads.
   A browser has no lock on its storage, so a key can still lose to another window's print that
   comes within a few milliseconds of it.

@@ -294,7 +294,7 @@ test "what a crash took comes back when it arrives, along with its record" {
 
   // A browser that's killed can forget its last minute of saves. Stet then puts the page back.
   tab.store(:unsent, key, stale, is_heard: false)
-  tab.store(:local, "cat-helps-write.records", none, is_heard: false)
+  tab.store(:unsent, "cat-helps-write.best", none, is_heard: false)
   tab.reload()
   expect text_of(tab, "#lines li") == "the"
   tab.store(:unsent, key, latest)

@@ -189,6 +189,7 @@ test "a changed message comes back, earns three stars, and is the one that's wri
 
   expect text_of(tab, ".colophon .rating") == "★★★"
   expect tab.stored(:local, "cat-helps-write.records") is none
+  expect tab.stored(:unsent, "cat-helps-write.best") is none
   tab.click("Write it again")
   expect tab.texts(css(".errand button i")).join(" ") == changed
 }

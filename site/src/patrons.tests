@@ -152,4 +152,5 @@ test "one's own message sets no record, even if it's the same as one of the ten"
   }
 
   expect tab.stored(:local, "cat-helps-write.records") is none
+  expect tab.stored(:unsent, "cat-helps-write.best") is none
 }

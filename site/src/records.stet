@@ -11,12 +11,18 @@ Best is Json
 data Records { by_folio: Map<Text, Best> = Map(), by_commission: Map<Text, Best> = Map() }
 Records is Json
 
-live saved = storage.slot("cat-helps-write.records", Records {})
+// Unlike the usual area, :unsent outlasts a crash.
+live saved = storage.slot("cat-helps-write.best", Records {}, area: :unsent)
 
-pub fn best(job: Job) -> Best {
+// Earlier releases kept results here. They still count, but no more are added.
+live earlier = storage.slot("cat-helps-write.records", Records {})
+
+pub fn best(job: Job) -> Best { better(@saved.value.best(job), @earlier.value.best(job)) }
+
+fn Records.best(self, job: Job) -> Best {
   match job {
-    :plain(folio) => @saved.value.by_folio.get(folio.name) else Best {}
-    :offered(offer) => @saved.value.by_commission.get(offer.name) else Best {}
+    :plain(folio) => @by_folio.get(folio.name) else Best {}
+    :offered(offer) => @by_commission.get(offer.name) else Best {}
     :own(_, _) => Best {}
   }
 }
@@ -32,7 +38,9 @@ pub fn enter(job: Job, tally: Tally) {
 }
 
 fn improve(edit results: Map<Text, Best>, name: Str, latest: Best) {
-  edit record = results.get_or_insert(name, Best {})
-  record.points = max(record.points, latest.points)
-  record.stars = max(record.stars, latest.stars)
+  results[name] = better(latest, results.get(name) else Best {})
+}
+
+fn better(one: Best, other: Best) -> Best {
+  Best { points: max(one.points, other.points), stars: max(one.stars, other.stars) }
 }

@@ -30,7 +30,7 @@ test "each folio's and each commission's best result outlasts a crash, once its 
   var bests = List<Text>()
   for job in jobs {
     begin(tab, job)
-    type_keys(tab, "so/a/a/a/a/a/a/")
+    type_keys(tab, "so/i/i/i/i/i/i/")
     bests.push(text_of(tab, "#best"))
   }
 
@@ -38,7 +38,25 @@ test "each folio's and each commission's best result outlasts a crash, once its 
   crash(tab)
   for i, job in jobs {
     begin(tab, job)
-    type_keys(tab, "a/a/a/a/a/a/a/")
+    type_keys(tab, "i/i/i/i/i/i/i/")
     expect text_of(tab, "#best") == bests[i] and bests[i].ends_with(" is 3 points.")
   }
+}
+
+test "an earlier release's results count along with later ones, even if some can't be read" {
+  set_time_limit(120s)
+  tab = open_game()
+  older = `{"by_folio":{"lauds":{"points":2,"stars":2},"terce":{"points":9,"stars":1}}}`
+  tab.store(:local, "cat-helps-write.records", older)
+  (later, terce) = each((`{"by_folio":{"terce":{"stars":3}}}`, "★★★"), (`{"by_f`, "★☆☆"))
+  tab.store(:unsent, "cat-helps-write.best", later)
+  tab.reload()
+  for (title, points) in [("Lauds", 3), ("Terce", 9)] {
+    tab.click(title)
+    type_keys(tab, "so/a/a/a/a/a/a/")
+    tab.reload()
+    expect text_of(tab, "#best") == "Your best at {title} is {points} points."
+  }
+
+  expect text_of(tab, "nav .rating") == "★★☆|{terce}|☆☆☆|☆☆☆|☆☆☆"
 }

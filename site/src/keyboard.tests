@@ -176,3 +176,28 @@ test "a word is changed by touch, and then the page, its keys and the new word a
   expect text_of(tab, "#lines li") == "the cat merry"
   expect text_of(tab, ".ledger dd") == "31|0 of 10|0|merry"
 }
+
+// Scrolls to the foot of the screen, and taps a button there.
+fn tap_below(tab: BrowserTab, button: Str) {
+  tab.scroll_by(css("html"), 0.0, 2000.0)
+  tab.tap(button)
+}
+
+// How many are out of view, of the page, its keys, the mouse's button, the score and any owed word.
+fn count_hidden(tab: BrowserTab, width: Int, height: Int) -> Int {
+  boxes = tab.bounding_boxes(css("canvas, .keyboard button, .ledger dt, .ledger dd"))
+  expect boxes.size >= 37 and text_of(tab, "#lines li") == ""
+  boxes.count(box => not is_in_view(box, width, height))
+}
+
+test "on a phone, the page after a finished one opens in view" {
+  set_time_limit(180s)
+  (width, height) = each((800, 360), (320, 568))
+  tab = open_touch_screen()
+  tab.resize(width, height)
+  for button in ["On to Terce", "Write it again"] {
+    type_keys(tab, "a/a/a/a/a/a/a/")
+    tap_below(tab, button)
+    expect count_hidden(tab, width, height) == 0
+  }
+}

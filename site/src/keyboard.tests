@@ -201,3 +201,44 @@ test "on a phone, the page after a finished one opens in view" {
     expect count_hidden(tab, width, height) == 0
   }
 }
+
+type Way = going_on | again | commission_again | folio | commission | own_message | refused_page
+
+// Opens a fresh page, with the screen scrolled as far down as that way allows.
+fn open_fresh_page(tab: BrowserTab, way: Way) {
+  match way {
+    :going_on | :again | :commission_again => {
+      if way == :commission_again { begin_own(tab) } else { tab.click("Lauds") }
+      type_keys(tab, "a/a/a/a/a/a/a/")
+      tap_below(tab, if way == :going_on { "On to Terce" } else { "Write it again" })
+    }
+    :folio | :commission | :own_message => {
+      type_keys(tab, "a ")
+      if way == :own_message {
+        begin_own(tab)
+      } else {
+        if way == :commission { tab.tap("Commissions") }
+        tab.tap(if way == :commission { first_message } else { "Matins" })
+      }
+
+      tap_below(tab, "Start afresh")
+    }
+    :refused_page => {
+      tab.scroll_by(css("html"), 0.0, 2000.0)
+      tab.store(:unsent, "cat-helps-write.page", "damaged")
+      tab.reload()
+    }
+  }
+}
+
+test "however a fresh page is opened, on any touch screen, all that's needed is in view" {
+  set_time_limit(400s)
+  way = each(Way.all)
+  tab = open_touch_screen()
+  for (width, height) in screens {
+    tab.resize(width, height)
+    open_fresh_page(tab, way)
+    expect (width, height, count_hidden(tab, width, height)) == (width, height, 0)
+    expect tab.is_visible("Owed") == (way is :commission_again | :commission | :own_message)
+  }
+}

@@ -178,7 +178,8 @@ refused every kept page or every change of word. So these are **only tested**:
   owed word. No phone's own keyboard was tried.
 - The remarks, the saved results, the keys, the question before a fresh page, and the text that the
   page shows. On sixteen sizes of touch screen, upright and on their sides, the page, its keys,
-  the mouse's button, the score and the owed word are all in view without scrolling.
+  the mouse's button, the score and the owed word are all in view without scrolling, however a fresh
+  page is opened.
 - That a careless scribe meets no panic or hang, over whole pages of random moves.
 - The canvas, by reading back its pixels. All 26 small letters, all 26 on a paw, a few gilded
   capitals and a hint are matched with the tracings in site/src/alphabet.txt. So are the numbers 1
@@ -229,6 +230,7 @@ listened to them.
 - Fewer prints are fair on a commission, so the cat thinks of up to 40 for each step, and not 8.
 - On a phone the score is above the page, with the word for the quill's line. The whole message is
   below the keys. A word is changed there, and the screen then scrolls back to the page.
+  So it does when a fresh page is opened, and after a reload.
 - The cat comes back to its puddle, with all of its patience.
 - Each tab carries on with its own page, and the one that you changed last is kept, with all of its
   prints. A tab that you've only looked at has its prints kept too, unless the page has changed

@@ -1,4 +1,5 @@
 // The Cat Helps Write: a word game in which every paw print has to look intended.
+import browser
 import icons { Icon }
 import widgets/dialog
 import ./book { Colophon, Contents }
@@ -17,6 +18,9 @@ import ./transcript { Transcript }
 import ./word_list { WordList }
 
 with sound.Speaker = sound.BrowserSpeaker {}
+
+// Otherwise a reload leaves the screen where it was, even if a fresh page has had to be opened.
+task open_at_the_top { window.history.scroll_restoration = :manual }
 
 view Page() {
   <main id="desk" class="dark" tabindex="-1" autofocus on.keydown={press(event)}>

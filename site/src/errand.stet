@@ -39,9 +39,7 @@ action close() {
   @chosen = none
   await next_draw()
   game.focus_desk()
-
-  // On a phone the message is below the keys, so the page was scrolled away to reach it.
-  Window.scroll("html", 0, 0)
+  game.scroll_to_page()
 }
 
 pub view RewordDialog() {

@@ -58,6 +58,7 @@ pub fn open(chosen: Job) {
   blank = Manuscript(message: chosen.message())
   resume(Desk { folio: chosen.folio(), page: blank, mouse: Mouse(), is_own: chosen is :own(_, _) })
   drawer.put(kept())
+  scroll_to_page()
   @reaction = if chosen is :plain(_) {
     "{@folio.mood} Gild {@folio.goal} prints to fill the margins with flowers."
   } else {
@@ -78,6 +79,10 @@ pub fn advance(seconds: F64) {
 
 // Space and Enter only write while the desk has the focus, since a button would take them.
 pub fn focus_desk() { Window.focus("desk") }
+
+// On a phone, the message and a finished page's buttons are below the page, and reaching them
+// scrolls it away.
+pub fn scroll_to_page() { Window.scroll("html", 0, 0) }
 
 pub fn play(move: Move) {
   if @page.is_full() { return }

@@ -221,7 +221,9 @@ fn open_fresh_page(tab: BrowserTab, way: Way) {
         tab.tap(if way == :commission { first_message } else { "Matins" })
       }
 
-      tap_below(tab, "Start afresh")
+      // On one screen this is under the last button, where a quicker tap would be half of a double.
+      wait(500ms)
+      tab.tap("Start afresh")
     }
     :refused_page => {
       tab.scroll_by(css("html"), 0.0, 2000.0)

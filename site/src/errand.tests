@@ -1,9 +1,11 @@
+import json
 import test_tabs { BrowserTab, css, wait }
 import ./player {
   begin_own, desk_of, first_message, greeting, open_commission, open_game, text_of, type_keys,
   waiting_prints,
 }
 import ./reader { Reader }
+import ./rules/grid { Print }
 import ./rules/helpers { commission_after, press }
 import ./rules/planner
 
@@ -216,17 +218,24 @@ test "the warnings and the list follow the new word at once" {
   expect text_of(tab, ".word-list p").starts_with("No word is offered, since “kitten” needs")
 }
 
-test "among prints, a word that would spoil the line is refused, and the hint follows another" {
-  set_time_limit(120s)
+// Opens the greeting with these prints, which are numbered as in the rules.
+fn open_greeting_among(prints: [Print]) -> BrowserTab {
   tab = open_game()
   kept = """
     \{"changed_at": "2020-01-01T00:00:00Z", "page": \{"folio": "lauds", "quill": 0, "typed": "",
-    "written": [], "prints": [\{"square": 8, "letter": 104}, \{"square": 9, "letter": 97}],
-    "cheeses": 3, "is_own": true,
+    "written": [], "prints": {json.encode<List<Print>>(prints)}, "cheeses": 3, "is_own": true,
     "message": ["happy", "birthday", "my", "dear", "old", "furry", "friend"]}}
     """
   tab.store(:unsent, "cat-helps-write.page", kept)
   tab.reload()
+  tab
+}
+
+const h_and_a: List<Print> = [Print { square: 8, letter: 'h' }, Print { square: 9, letter: 'a' }]
+
+test "among prints, a word that would spoil the line is refused, and the hint follows another" {
+  set_time_limit(120s)
+  tab = open_greeting_among(h_and_a)
   type_keys(tab, "the ?")
   before = desk_of(tab)
   choose(tab, "happy")
@@ -241,6 +250,34 @@ test "among prints, a word that would spoil the line is refused, and the hint fo
   after = desk_of(tab)
   tab.reload()
   expect desk_of(tab) == after
+}
+
+test "blots don't bar a change of word, and the page comes back before and after it's delivered" {
+  set_time_limit(120s)
+  tab = open_greeting_among(h_and_a)
+  type_keys(tab, "the cat a ")
+  change(tab, "happy", "birthday")
+  expect text_of(tab, "#objection") == ""
+  for (keys, score, first) in [
+    ("", "7|0 of 10|2", "owed"),
+    ("birthday ", "35|0 of 10|2", "delivered"),
+  ] {
+    type_keys(tab, keys)
+    before = desk_of(tab)
+    tab.reload()
+    expect desk_of(tab) == before and text_of(tab, ".ledger dd").starts_with(score)
+    expect text_of(tab, ".errand li").starts_with("birthday {first}|birthday owed|my owed")
+  }
+}
+
+test "a waiting print bars a word that it can't be saved with, and not another" {
+  set_time_limit(120s)
+  tab = open_greeting_among([Print { square: 12, letter: 'n' }])
+  type_keys(tab, "the cat ")
+  change(tab, "happy", "birthday")
+  expect text_of(tab, "#objection") == Objection.spoiled.remark
+  offer(tab, "never")
+  expect message_of(tab) == "never birthday my dear old furry friend"
 }
 
 // It takes off after a second, and a leap takes just over half of one.

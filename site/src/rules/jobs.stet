@@ -2,9 +2,10 @@
 import ./commissions { Commission }
 import ./delivery
 import ./folios { Folio }
-import ./grid { lines }
+import ./grid { Word, line_of, lines }
 import ./manuscript { Manuscript, carries_on }
 import ./message { Message }
+import ./planner
 import ./rewording { Objection }
 
 // A player's own message is never one of the ten, even if it has the same words.
@@ -49,6 +50,19 @@ pub fn Job.reword(edit self, edit page: Manuscript, line: Int, typed: Str) {
   claim every other in 0..lines {
     delivery.standing(page, other) == delivery.standing(old page, other)
       and (other == line or delivery.word_for(page, other) == delivery.word_for(old page, other))
+  }
+
+  // Nobody has to choose between the new word and waiting prints that could all be saved.
+  spec has_waiting = any print in old page.prints {
+    line_of(print.square) == line and print.square >= old page.quill
+  }
+
+  claim if succeeds
+      and has_waiting
+      and (any plan: List<Word> { planner.saves_line(old page, line, plan) }) {
+    any plan: List<Word> {
+      planner.saves_line(page, line, plan) and planner.includes(plan, delivery.word_for(page, line))
+    }
   }
 
   :own(folio, _) = copy self else fail Objection.not_own

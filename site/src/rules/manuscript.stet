@@ -189,7 +189,7 @@ pub fn Manuscript.reword(edit self, line: Int, word: Str) {
   claim succeeds
     == (delivery.owed(old self, line) is not none
       and not delivery.is_inked_on(old self, line, word)
-      and rewording.suits_prints(old self, line, word))
+      and not rewording.is_barred(old self, line, word))
   claim identical(self, Manuscript { ..old self, message: @message })
   claim if fails { identical(self, old self) } else { delivery.owed(self, line) == word }
   claim every other in 0..lines {

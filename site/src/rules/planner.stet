@@ -49,11 +49,14 @@ pub spec fn includes(plan: [Word], owed: Text?) -> Bool {
   owed is none or any word in plan { word.text == owed }
 }
 
-// From the start of this line, the plan could be written, has the word, and absorbs every print.
-pub spec fn solves_line(plan: [Word], line: Int, prints: [Print], word: Text) -> Bool {
-  is_writable(plan, line, line * columns, "")
-    and absorbs_line(plan, line, prints)
-    and includes(plan, word)
+// With nothing typed, the player could write this plan on the quill's line or a later one, and it
+// would absorb every print that's waiting there.
+pub spec fn saves_line(page: Manuscript, line: Int, plan: [Word]) -> Bool {
+  is_writable(plan, line, max(page.quill, line * columns), "") and every print in page.prints {
+    print.square < page.quill
+      or line_of(print.square) != line
+      or puts_letter(plan, print.square, print.letter)
+  }
 }
 
 // With these letters typed, the player could write this plan, and it would absorb every print

@@ -1,6 +1,6 @@
 // When a line may be given another word to owe.
 import ./delivery
-import ./grid { Word, columns, line_of, lines }
+import ./grid { Word, line_of }
 import ./lexicon
 import ./manuscript { Manuscript }
 import ./planner
@@ -13,16 +13,13 @@ pub table Objection | remark: Str {
   spoiled           | "The prints on this line leave no way to write that word without a blot."
 }
 
-// The line's prints can all be absorbed along with the word. If some are waiting on the quill's
-// line and can still be saved, that can be done from where the quill stands.
-pub spec fn suits_prints(page: Manuscript, line: Int, word: Text) -> Bool {
-  (any plan: List<Word> { planner.solves_line(plan, line, page.prints, word) })
-    and (line != line_of(page.quill)
-      or planner.finishes_line(page, "", [])
-      or (every plan: List<Word> { not planner.finishes_line(page, "", plan) })
-      or any plan: List<Word> {
-        planner.finishes_line(page, "", plan) and planner.includes(plan, word)
-      })
+// Some prints are waiting on the line and can all be saved, but not along with the word.
+pub spec fn is_barred(page: Manuscript, line: Int, word: Text) -> Bool {
+  (any print in page.prints { line_of(print.square) == line and print.square >= page.quill })
+    and (any plan: List<Word> { planner.saves_line(page, line, plan) })
+    and every plan: List<Word> {
+      not (planner.saves_line(page, line, plan) and planner.includes(plan, word))
+    }
 }
 
 pub fn objection(page: Manuscript, line: Int, word: Str) -> Objection? {
@@ -32,10 +29,10 @@ pub fn objection(page: Manuscript, line: Int, word: Str) -> Objection? {
       some(Objection.not_owed)
     } else if delivery.is_inked_on(page, line, word) {
       some(Objection.already_inked)
-    } else if suits_prints(page, line, word) {
-      none
-    } else {
+    } else if is_barred(page, line, word) {
       some(Objection.spoiled)
+    } else {
+      none
     }
 
   if delivery.owed(page, line) is none { return :not_owed }
@@ -58,12 +55,11 @@ fn would_force_a_blot(page: Manuscript, word: Str) -> Bool {
   not plan.is_empty() and planner.finish_line(erased, word) is none
 }
 
-// So on a line that has no prints, any listed word will do.
-pub proof fn any_word_suits_a_clean_line(page: Manuscript, line: Int, word: Text) {
-  require 0 <= line < lines and lexicon.is_listed(word) and word.size <= lexicon.longest_word
-  require every print in page.prints { line_of(print.square) != line }
+// So on a line that has no prints, or only those that the quill has passed, any word will do.
+pub proof fn passed_prints_bar_nothing(page: Manuscript, line: Int, word: Text) {
+  require every print in page.prints {
+    line_of(print.square) != line or page.fate(print) != :waiting
+  }
 
-  claim suits_prints(page, line, word)
-
-  prove planner.solves_line([Word { start: line * columns, text: word }], line, page.prints, word)
+  claim not is_barred(page, line, word)
 }

@@ -62,8 +62,8 @@ What's typed is read as a message is. It's refused with its reason, and stays to
 - It isn't exactly one listed word.
 - That word is already inked on that line. It would be delivered after the fact, and what a word has
   earned never changes.
-- The line's prints leave no way to write it there without a blot. They stay where they are, and the
-  cat never spoils a commission.
+- Prints are waiting on that line and can all be saved, but not along with that word. Prints that
+  the quill has passed never bar a change.
 
 ## The rules, and how they're kept
 
@@ -105,9 +105,11 @@ Commissions:
   that isn't marked as your own. That the ten are never marked so, when they're opened or come back,
   is only tested.
 - On a message of your own, a word can be changed exactly when it's still owed, and the new one is
-  listed, isn't already inked on that line, and can be written with that line's prints. Even blots
-  count as prints here, and a line with no prints takes any word. That the word you type is put to
-  this rule, and becomes the line's word, is only tested.
+  listed, isn't already inked on that line, and isn't barred by its prints. They bar it exactly when
+  some are waiting there and can all be saved, but not along with it. That the word you type is put
+  to this rule, and becomes the line's word, is only tested.
+- If the prints waiting on a line could all be saved before a change of its word, they can be saved
+  along with the new one.
 - Changing a word leaves the inked words, the quill, the word being typed, the prints and the other
   six words as they were, and delivers or misses nothing. "Write it again" then has the page's new
   message. A change that's refused changes nothing. That it costs no cheese is only tested.
@@ -166,7 +168,8 @@ refused every kept page or every change of word. So these are **only tested**:
 - The cat's pace and patience, that it never hurries for a slow writer, and that it waits behind a
   dialog.
 - A page that was really played is never refused, however its words were changed, and nothing that's
-  stored makes the game panic.
+  stored makes the game panic. One whose prints spoil a line's word is refused, unless a change of
+  word explains it.
 - The page and every best result outlast a crash, and results from earlier releases still count.
   That's simulated, and test/crash.mjs also kills a real Chromium.
 - Which of two tabs' pages is kept, as compared with a model over random moves, prints and reloads.
@@ -212,19 +215,18 @@ listened to them.
 - The cat moves eight times as fast while the inked words are ahead of two keys a second. A scribe
   who stops to think can save up a line's worth of keys, and type them at any speed.
 - A kept page is refused if a word, the quill or the cheese is where no moves could have left it, or
-  if a print isn't one of its folio's letters, or couldn't have been saved along with its line's
-  word, or if its message isn't seven listed words. A fresh Lauds then opens. So taking a word off
-  the list can cost someone their kept page.
+  if a print isn't one of its folio's letters, or a line's prints couldn't all have been saved, or
+  if its message isn't seven listed words. It's also refused if they couldn't have been saved along
+  with the line's word, unless the message is your own, and that word could have been changed to
+  after one of the words on that line. A fresh Lauds then opens. So taking a word off the list can
+  cost someone their kept page.
 - Marks that stand alone in a typed message aren't a word. A message of your own sets no record even
   if it's the same as one of the ten, and it stays in its field until the game is reloaded.
   Changing a word doesn't change that field.
 - A folio's button, and "On to" on a finished page, always open the plain folio.
 - Room for the owed word is counted in squares, whatever prints are in them. Once there's none, each
   further word on that line gets the warning.
-- A changed word has to suit all of its line's prints, even those that the quill has passed, or the
-  page couldn't be kept. If prints are waiting on the quill's line and can still be saved, it also
-  has to suit them from where the quill stands. The word being typed doesn't count, since it can be
-  taken back. Lack of room alone doesn't refuse a change.
+- The word being typed has no say in whether prints bar a change, since it can be taken back.
 - If a line's prints are done and its word isn't, the mouse's hint stays, but asking again gets the
   usual answer that there are no prints ahead.
 - Fewer prints are fair on a commission, so the cat thinks of up to 40 for each step, and not 8.

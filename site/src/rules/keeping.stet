@@ -1,12 +1,14 @@
 // How a page is put away, and taken out again. What was stored may have been damaged or forged, so
 // it's written out afresh, under the same rules as any other page.
 import json { Json }
+import ./delivery
 import ./folios { Folio }
-import ./grid { Letter, Print, Word }
+import ./grid { Letter, Print, Word, line_of, lines }
 import ./hints { Mouse }
 import ./manuscript { Manuscript }
 import ./message { Message }
 import ./mischief
+import ./rewording
 
 // `is_own` says that the page's message was typed by the player.
 pub data Desk { folio: Folio, page: Manuscript, mouse: Mouse, is_own: Bool = false }
@@ -45,29 +47,42 @@ pub fn restore(kept: Kept) -> Desk? {
   claim if result is some(desk) { keep(desk) == kept and desk.mouse.cheeses <= 3 }
 
   // The prints can all go on first. The words that were before one on its line, followed by the
-  // plan that made it fair, are a plan for that line of a blank page, and one of them is its word.
+  // plan that made it fair, are a plan for that line of a blank page.
   var page = Manuscript()
-  if kept.message is some(words) {
-    page = Manuscript(message: Message(words) catch _ { return none })
-  }
-
   for print in kept.prints {
     if not kept.folio.letters.bytes.has(print.letter) { return none }
     step = try mischief.step_for(page, print)
     if not page.stamp(print, step.plan) { return none }
   }
 
-  write_out(edit page, kept) catch _ { return none }
+  if kept.message is some(words) {
+    page = manuscript.with_message(page, Message(words) catch _ { return none })
+  }
+
+  // That plan had the line's word too, unless the word has been changed since.
+  var unexplained = List.filled_by(lines, line => line).filter(line => bars_its_word(page, line))
+  write_out(edit page, kept, edit unexplained) catch _ { return none }
+  if not unexplained.is_empty() { return none }
   mouse = try Mouse.after(page, kept.cheeses, kept.paid_line)
   desk = Desk { folio: kept.folio, page, mouse, is_own: kept.is_own }
   if keep(desk) == kept { desk } else { none }
 }
 
-fn write_out(edit page: Manuscript, kept: Kept) {
+// Whether the line couldn't be given its word now, if it had another.
+fn bars_its_word(page: Manuscript, line: Int) -> Bool {
+  word = delivery.word_for(page, line) else return false
+  rewording.objection(page, line, word) is not none
+}
+
+// A line is explained if the quill stops on it where the player could have changed to its word.
+fn write_out(edit page: Manuscript, kept: Kept, edit unexplained: List<Int>) {
   for word in kept.written {
     if word.start > page.quill { page.break_line() }
     page.retype(word.text)
     page.ink_word()
+    if kept.is_own {
+      unexplained.retain(line => line != line_of(page.quill) or bars_its_word(page, line))
+    }
   }
 
   if kept.quill > page.quill { page.break_line() }

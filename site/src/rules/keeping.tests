@@ -61,6 +61,39 @@ test "a message that isn't seven listed words is damage, and so is a print that 
   expect restore(json.decode<Kept>(text.replace(from, to))) is none
 }
 
+// Line 2 has an H and an A in squares 9 and 10, which no line that has "birthday" could absorb.
+fn comes_back_owing_birthday(keys: Str, is_own: Bool) -> Bool {
+  var page = commission_after("", "my old cat is a good friend")
+  for print in [Print { square: 26, letter: 'h' }, Print { square: 27, letter: 'a' }] {
+    expect page.stamp(print, plan_from(18, "the old hat"))
+  }
+
+  press(edit page, keys)
+  message: List<Text> = ["my", "birthday", "cat", "is", "a", "good", "friend"]
+  restore(Kept { ..keep(Desk { folio: :lauds, page, mouse: Mouse(), is_own }), message })
+    is not none
+}
+
+test comes_back_owing_birthday {
+  // The word could have been changed once both prints were passed, or were past saving.
+  "a/the cat a ", true            => true
+  "a/the cat a birthday a/", true => true
+  "a/the cat hat/a/", true        => true
+  "a/the cat a kittens/", true    => true
+  // Only a message of one's own can be changed.
+  "a/the cat a ", false           => false
+  "a/the cat a birthday ", false  => false
+  // The prints have barred it wherever the quill has stood.
+  "", true                        => false
+  "a/", true                      => false
+  "a/the cat ", true              => false
+  "a/the cat zzz", true           => false
+  "a/the cats ", true             => false
+  "a/the cat/a/", true            => false
+  "a/the cat birthday/", true     => false
+  "a/birthday a ", true           => false
+}
+
 // It has a capital, a print that's waiting on line 2, and a hint for each.
 fn sample() -> Kept {
   var page = Manuscript(), mouse = Mouse()

@@ -102,6 +102,15 @@ pub fn Manuscript.new(message: Message? = none) -> Manuscript {
   Manuscript { message }
 }
 
+// Puts a message to a page that only has prints. They may not suit it, so this is just for
+// `keeping.restore`, which goes on to check that.
+pub fn with_message(printed: Manuscript, message: Message) -> Manuscript {
+  proved require printed.written.is_empty() and printed.message is none
+  claim identical(result, Manuscript { ..printed, message })
+
+  Manuscript { ..printed, message }
+}
+
 pub fn Manuscript.is_full(self) -> Bool { @quill == squares }
 
 // The word being typed, where it would be written.

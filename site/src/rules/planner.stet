@@ -160,6 +160,21 @@ pub fn finish_line(page: Manuscript, owed: Text? = none) -> List<Word>? {
   find_plan(page, line_of(page.quill), page.prints_that_are(:waiting), owed)
 }
 
+// Finds words for the quill's line or a later one, as if the word being typed were taken back.
+pub fn save_line(page: Manuscript, line: Int, owed: Text? = none) -> List<Word>? {
+  proved require line_of(page.quill) <= line < lines
+  proved require if owed is some(text) { lexicon.is_listed(text) }
+  claim if result is some(plan) { saves_line(page, line, plan) and includes(plan, owed) }
+  claim if result is some(plan) and owed is none and saves_line(page, line, []) { plan.is_empty() }
+  claim if result is none {
+    every plan: List<Word> { not (saves_line(page, line, plan) and includes(plan, owed)) }
+  }
+
+  var erased = copy page
+  erased.erase_word()
+  find_plan(erased, line, page.prints_that_are(:waiting), owed)
+}
+
 fn Search.words_from(edit self, column: Int, prefix: Str, owed: Text?) -> List<Word>? {
   proved require column >= 0 and (owed is none or owed == @owed)
   proved require if owed is some(text) { lexicon.is_listed(text) }

@@ -1,6 +1,6 @@
 // When a line may be given another word to owe.
 import ./delivery
-import ./grid { Word, line_of }
+import ./grid { Word, line_of, lines }
 import ./lexicon
 import ./manuscript { Manuscript }
 import ./planner
@@ -40,19 +40,15 @@ pub fn objection(page: Manuscript, line: Int, word: Str) -> Objection? {
     return :already_inked
   }
 
-  // `keeping.restore` asks this of every print, even one that the quill has passed.
-  if planner.find_plan(Manuscript(), line, page.prints, word) is none { return :spoiled }
-  if line == line_of(page.quill) and would_force_a_blot(page, word) { :spoiled } else { none }
+  if would_force_a_blot(page, line, word) { :spoiled } else { none }
 }
 
-// Whether prints are waiting on the quill's line that can be saved, but not along with this word.
-fn would_force_a_blot(page: Manuscript, word: Str) -> Bool {
-  proved require lexicon.is_listed(word)
+fn would_force_a_blot(page: Manuscript, line: Int, word: Str) -> Bool {
+  proved require lexicon.is_listed(word) and line_of(page.quill) <= line < lines
+  claim result == is_barred(page, line, word)
 
-  var erased = copy page
-  erased.erase_word()
-  plan = planner.finish_line(erased) else return false
-  not plan.is_empty() and planner.finish_line(erased, word) is none
+  plan = planner.save_line(page, line) else return false
+  not plan.is_empty() and planner.save_line(page, line, word) is none
 }
 
 // So on a line that has no prints, or only those that the quill has passed, any word will do.

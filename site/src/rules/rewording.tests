@@ -56,18 +56,22 @@ fn change_among_prints(keys: Str, line: Int, word: Str) -> Text {
 }
 
 test change_among_prints {
-  "", 5, "good"                       => "happy birthday my dear good furry friend"
-  "", 5, "birthday"                   => "spoiled"
-  "", 1, "merry"                      => "merry birthday my dear old furry friend"
-  "the cat ", 1, "merry"              => "spoiled"
-  "the cat ", 1, "apple"              => "apple birthday my dear old furry friend"
+  "", 5, "good"                         => "happy birthday my dear good furry friend"
+  "", 5, "birthday"                     => "spoiled"
+  "", 1, "merry"                        => "merry birthday my dear old furry friend"
+  "the cat ", 1, "merry"                => "spoiled"
+  "the cat ", 1, "apple"                => "apple birthday my dear old furry friend"
   // What's typed can be taken back.
-  "zzz", 1, "merry"                   => "merry birthday my dear old furry friend"
+  "zzz", 1, "merry"                     => "merry birthday my dear old furry friend"
   // These prints are gilded, or were already past saving.
-  "the cat is puppy ", 1, "merry"     => "merry birthday my dear old furry friend"
-  "the cat naps ", 1, "merry"         => "merry birthday my dear old furry friend"
-  // It has room after these two blots, but the page would be refused when it came back.
-  "a/a/a/a/the cat a ", 5, "birthday" => "spoiled"
+  "the cat is puppy ", 1, "merry"       => "merry birthday my dear old furry friend"
+  "the cat naps ", 1, "merry"           => "merry birthday my dear old furry friend"
+  // These two are blots, and then capitals. Either way the quill has passed them.
+  "a/a/a/a/the cat a ", 5, "birthday"   => "happy birthday my dear birthday furry friend"
+  "a/a/a/a/the cat hat ", 5, "birthday" => "happy birthday my dear birthday furry friend"
+  // The H is a blot. The A is waiting, and can be saved along with one word but not the other.
+  "a/a/a/a/the cats ", 5, "kitten"      => "happy birthday my dear kitten furry friend"
+  "a/a/a/a/the cats ", 5, "birthday"    => "spoiled"
 }
 
 // Whether listed words could carry on from the writing, and finish this line with its word.

@@ -280,6 +280,22 @@ test "a waiting print bars a word that it can't be saved with, and not another" 
   expect message_of(tab) == "never birthday my dear old furry friend"
 }
 
+test "a word that has no room is changed to, and the remark says so" {
+  set_time_limit(120s)
+  tab = open_game()
+  begin_own(tab, "my birthday my dear old furry friend")
+  type_keys(tab, "wonder kitten ")
+  for (was, word, remark) in [
+    ("my", "birthday", "There is no room for “birthday” on line 1, which now owes it."),
+    ("birthday", "cat", "Line 1 now owes “cat”."),
+  ] {
+    tab.click("Change “{was}”, owed on line 1")
+    offer(tab, word)
+    expect message_of(tab) == "{word} birthday my dear old furry friend"
+    expect text_of(tab, "#remark") == remark
+  }
+}
+
 // It takes off after a second, and a leap takes just over half of one.
 test "a cat that's in the air keeps its course if its print suits the new word" {
   set_time_limit(120s)

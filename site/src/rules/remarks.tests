@@ -113,3 +113,22 @@ test "a warning about a blot comes first, then one about room, and then a hint t
   press(edit page, keys)
   expect advice(page, plan_from(8, hint)) == expected
 }
+
+test "a change says that there's no room exactly when the word couldn't be inked on its line" {
+  inked =
+    each("", "the cat a ", "the cat is ", "the kitten ", "wonder kitten ", "wonder kitten so ")
+  (typed, line) = (each("", "a", "zzz", "umbrella"), each(0, 1))
+  word = each("i", "my", "dear", "happy", "kittens", "birthday")
+  var page = commission_after(inked + typed)
+  page.reword(line, word)
+  remark = for_rewording(page, [], line) else advice(page)
+
+  page.erase_word()
+  if line == 1 {
+    page.break_line() catch _ { press(edit page, "a/") }
+  }
+
+  press(edit page, "{word} ")
+  has_room = delivery.standing(page, line) == :delivered
+  expect remark.starts_with("There is no room for “{word}” on line {line + 1}") == not has_room
+}

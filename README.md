@@ -65,6 +65,9 @@ What's typed is read as a message is. It's refused with its reason, and stays to
 - Prints are waiting on that line and can all be saved, but not along with that word. Prints that
   the quill has passed never bar a change.
 
+Lack of room alone doesn't refuse a change. The remark then says that there's no room for the new
+word, ahead of any warning about the one being typed.
+
 ## The rules, and how they're kept
 
 These are **proved**, by the claims in site/src/rules, except where a rule says that a part is only

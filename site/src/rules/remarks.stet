@@ -27,10 +27,15 @@ pub fn for_passing(page: Manuscript, passed: [Print]) -> Text? {
   }
 }
 
-// The new word may call for a warning, which this mustn't hide.
 pub fn for_rewording(page: Manuscript, hint: [Word], line: Int) -> Text? {
+  word = try delivery.owed(page, line)
+  if line == line_of(page.quill) and delivery.owed_with_room(page) is none {
+    return "There is no room for “{word}” on line {line + 1}, which now owes it."
+  }
+
+  // The new word may call for a warning, which this mustn't hide.
   if warning(page) is not none or hints.leaves_out_word(page, hint) { return none }
-  "Line {line + 1} now owes “{try delivery.owed(page, line)}”."
+  "Line {line + 1} now owes “{word}”."
 }
 
 // What to say when nothing has just happened. A hint follows the typing, so it may have lost the

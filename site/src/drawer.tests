@@ -181,6 +181,22 @@ test "a print leaves alone what an older build wrote while this tab was frozen" 
   expect stored_page(tab) == newer
 }
 
+test "a print leaves alone what a crash gave back, even if this tab hasn't heard of it yet" {
+  set_time_limit(120s)
+  tab = open_game()
+  type_keys(tab, "the ")
+  stale = stored_page(tab)
+  type_keys(tab, "cat ")
+  latest = stored_page(tab)
+  wait(100ms)
+  tab.store(:unsent, key, stale, is_heard: false)
+  tab.reload()
+  tab.store(:unsent, key, latest, is_heard: false)
+  watch_the_cat(tab)
+  tab.reload()
+  expect text_of(tab, "#lines li") == "the cat"
+}
+
 type Seat = left | right
 type Deed = type_letter | ink_word | turn_page | watch | come_back
 

@@ -111,8 +111,8 @@ Commissions:
   listed, isn't already inked on that line, and isn't barred by its prints. They bar it exactly when
   some are waiting there and can all be saved, but not along with it. That the word you type is put
   to this rule, and becomes the line's word, is only tested.
-- If the prints waiting on a line could all be saved before a change of its word, they can be saved
-  along with the new one.
+- If prints are waiting on a line, and could all be saved before a change of its word, they can be
+  saved along with the new one.
 - Changing a word leaves the inked words, the quill, the word being typed, the prints and the other
   six words as they were, and delivers or misses nothing. "Write it again" then has the page's new
   message. A change that's refused changes nothing. That it costs no cheese is only tested.
@@ -235,7 +235,7 @@ listened to them.
 - Fewer prints are fair on a commission, so the cat thinks of up to 40 for each step, and not 8.
 - On a phone the score is above the page, with the word for the quill's line. The whole message is
   below the keys. A word is changed there, and the screen then scrolls back to the page.
-  So it does when a fresh page is opened, and after a reload.
+  It does the same when a fresh page is opened, and after a reload.
 - The cat comes back to its puddle, with all of its patience.
 - Each tab carries on with its own page, and the one that you changed last is kept, with all of its
   prints. A tab that you've only looked at has its prints kept too, unless the page has changed
@@ -251,7 +251,7 @@ listened to them.
 site/src/rules has the game, with no vars or views. site/src/art draws it, including the
 handwriting, so there are no fonts or images to load. In site/src, game.stet has the state,
 drawer.stet stores it, and most of the other files are views. transcript.stet describes the canvas
-for a screen reader.
+for a screen reader. The scripts in test/ drive the built site in Chromium, in order to crash it.
 
 The page uses Stet's look, icons and dialogs. It leaves out widgets/combobox, since words are typed
 on the canvas and not in a field, and Enter has to end the line. A message and a changed word go in

@@ -1,4 +1,3 @@
-import json
 import test_tabs { BrowserTab, becomes_true, wait }
 import ./player {
   desk_of, first_message, open_game, open_with_prints, play_perfectly, text_of, type_keys,
@@ -7,6 +6,7 @@ import ./rules/grid { Letter, Print }
 import ./rules/helpers { commission_after, plan_from, press }
 import ./rules/hints { Mouse }
 import ./rules/keeping { Desk }
+import ./stored { come_back_to, store_earlier_release_results }
 
 with test_tabs
 
@@ -81,17 +81,17 @@ test "the last folio leads nowhere, and can be saved as a picture" {
 
 test "records that can't be read count as none" {
   tab = open_game()
-  tab.store(:local, "cat-helps-write.records", `{"by_folio":{"lauds":{"points":5,"stars":2}}}`)
+  store_earlier_release_results(tab, `{"by_folio":{"lauds":{"points":5,"stars":2}}}`)
   tab.reload()
   expect text_of(tab, "#stars-lauds") == "★★☆"
-  tab.store(:local, "cat-helps-write.records", `{"by_folio":{"lauds":{"points":5,"stars":9}}}`)
+  store_earlier_release_results(tab, `{"by_folio":{"lauds":{"points":5,"stars":9}}}`)
   tab.reload()
   expect text_of(tab, "#stars-lauds") == "☆☆☆"
 }
 
 test "each folio keeps its own best points and its own best stars" {
   tab = open_game()
-  tab.store(:local, "cat-helps-write.records", `{"by_folio":{"terce":{"points":2,"stars":2}}}`)
+  store_earlier_release_results(tab, `{"by_folio":{"terce":{"points":2,"stars":2}}}`)
   tab.reload()
   tab.click("Terce")
   type_keys(tab, "the/a/a/a/a/a/a/")
@@ -140,15 +140,9 @@ fn open_nearly_finished() -> BrowserTab {
   }
 
   press(edit page, "never it has/leave it has/the it has/cream it has/near it has/the/")
-  kept = json.encode(keeping.keep(Desk { folio: :lauds, page, mouse: Mouse() }))
   tab = open_game()
-  tab.store(
-    :unsent,
-    "cat-helps-write.page",
-    "\{\"changed_at\":\"2020-01-01T00:00:00Z\",\"page\":{kept}}",
-  )
-  tab.store(:local, "cat-helps-write.records", `{"by_folio":{"lauds":{"points":5,"stars":1}}}`)
-  tab.reload()
+  store_earlier_release_results(tab, `{"by_folio":{"lauds":{"points":5,"stars":1}}}`)
+  come_back_to(tab, keeping.keep(Desk { folio: :lauds, page, mouse: Mouse() }))
   tab
 }
 

@@ -2,6 +2,9 @@ import random
 import test_tabs { BrowserTab, TestColor, becomes_true, wait }
 import ./player { desk_of, open_game, open_with_prints, text_of, type_keys, waiting_prints }
 import ./reader { Reader }
+import ./stored {
+  has_stored_page, store_earlier_release_results, store_page, store_results, stored_page,
+}
 
 with test_tabs
 
@@ -50,10 +53,6 @@ test "coming back after any move or print finds the desk as it was" {
 
   expect tab.is_visible("The abbot inspects your page") and tab.browser_messages() == []
 }
-
-const key = "cat-helps-write.page"
-
-fn stored_page(tab: BrowserTab) -> Text { tab.stored(:unsent, key) else panic("no page is kept") }
 
 test "a kept page is on the canvas at once, with its capital, its blot and its cheese" {
   set_time_limit(120s)
@@ -154,7 +153,7 @@ test "with one tab, a print is kept after a page was refused, or a move couldn't
   tab = open_game()
   type_keys(tab, "the ")
   if each("refused", "full") == "refused" {
-    tab.store(:unsent, key, stored_page(tab).replace(`"the"`, `"zzz"`))
+    store_page(tab, stored_page(tab).replace(`"the"`, `"zzz"`))
     tab.reload()
   } else {
     tab.set_storage_full(true)
@@ -176,7 +175,7 @@ test "a print leaves alone what an older build wrote while this tab was frozen" 
     \{"changed_at": "2030-01-01T00:00:00Z", "page": \{"folio": "lauds", "quill": 4, "typed": "",
     "written": [\{"start": 0, "text": "the"}], "prints": [], "cheeses": 3}}
     """
-  tab.store(:unsent, key, newer, is_heard: false)
+  store_page(tab, newer, is_heard: false)
   watch_the_cat(tab)
   expect stored_page(tab) == newer
 }
@@ -189,9 +188,9 @@ test "a print leaves alone what a crash gave back, even if this tab hasn't heard
   type_keys(tab, "cat ")
   latest = stored_page(tab)
   wait(100ms)
-  tab.store(:unsent, key, stale, is_heard: false)
+  store_page(tab, stale, is_heard: false)
   tab.reload()
-  tab.store(:unsent, key, latest, is_heard: false)
+  store_page(tab, latest, is_heard: false)
   watch_the_cat(tab)
   tab.reload()
   expect text_of(tab, "#lines li") == "the cat"
@@ -277,7 +276,7 @@ test "a page that's damaged or against the rules gives way to a fresh Lauds, and
   set_time_limit(300s)
   tab = open_game()
   fresh = desk_of(tab)[1..].map(part => part)
-  tab.store(:local, "cat-helps-write.records", `{"by_folio":{"lauds":{"points":60,"stars":1}}}`)
+  store_earlier_release_results(tab, `{"by_folio":{"lauds":{"points":60,"stars":1}}}`)
   tab.click("Nones")
   type_keys(tab, "the cat ")
   whole = stored_page(tab)
@@ -289,7 +288,7 @@ test "a page that's damaged or against the rules gives way to a fresh Lauds, and
     "",
     "[".repeat(100_000),
   ] {
-    tab.store(:unsent, key, damaged)
+    store_page(tab, damaged)
     tab.reload()
     expect text_of(tab, "[aria-current=true]") == "Lauds ★☆☆" and desk_of(tab)[1..] == fresh
   }
@@ -309,11 +308,11 @@ test "what a crash took comes back when it arrives, along with its record" {
   wait(1m)
 
   // A browser that's killed can forget its last minute of saves. Stet then puts the page back.
-  tab.store(:unsent, key, stale, is_heard: false)
-  tab.store(:unsent, "cat-helps-write.best", none, is_heard: false)
+  store_page(tab, stale, is_heard: false)
+  store_results(tab, none, is_heard: false)
   tab.reload()
   expect text_of(tab, "#lines li") == "the"
-  tab.store(:unsent, key, latest)
+  store_page(tab, latest)
   expect desk_of(tab) == finished
 }
 
@@ -322,7 +321,7 @@ test "if nothing can be stored, the game says so, and still plays by taps" {
   tab = open_with_prints()
   tab.resize(320, 568)
   expect text_of(tab, "[role=alert]") == ""
-  tab.store(:unsent, key, none)
+  store_page(tab, none)
   tab.set_storage_full(true)
   for word in ["the", "cat"] {
     for letter in word.chars { tab.tap("Letter {letter}") }
@@ -334,5 +333,5 @@ test "if nothing can be stored, the game says so, and still plays by taps" {
   type_keys(tab, "/a/a/a/a/a/a/")
   tab.click("On to Terce")
   type_keys(tab, "so ")
-  expect text_of(tab, "#lines li") == "so" and tab.stored(:unsent, key) is none
+  expect text_of(tab, "#lines li") == "so" and not has_stored_page(tab)
 }

@@ -1,4 +1,3 @@
-import json
 import test_tabs { BrowserTab, css, wait }
 import ./player {
   begin_own, desk_of, first_message, greeting, open_commission, open_game, text_of, type_keys,
@@ -8,6 +7,7 @@ import ./reader { Reader }
 import ./rules/grid { Print }
 import ./rules/helpers { commission_after, press }
 import ./rules/planner
+import ./stored { come_back_to, has_stored_results, page_with, print_at }
 
 with test_tabs
 
@@ -49,13 +49,7 @@ test "a word that would crowd out the owed one is warned of, and the cat then le
 test "the mouse says that its hint has lost the word, whether or not it's asked again" {
   set_time_limit(120s)
   tab = open_game()
-  kept = """
-    \{"changed_at": "2020-01-01T00:00:00Z", "page": \{"folio": "lauds", "quill": 0, "typed": "",
-    "written": [], "prints": [\{"square": 12, "letter": 110}], "cheeses": 3,
-    "message": ["never", "leave", "the", "cream", "near", "the", "cat"]}}
-    """
-  tab.store(:unsent, "cat-helps-write.page", kept)
-  tab.reload()
+  come_back_to(tab, page_with([print_at('n', 1, 13)], first_message))
   type_keys(tab, "the cat ?")
   expect text_of(tab, "#whisper").ends_with(" never")
   expect text_of(tab, "#remark") == "The mouse pencils in a way through. Type over it."
@@ -190,8 +184,7 @@ test "a changed message comes back, earns three stars, and is the one that's wri
   }
 
   expect text_of(tab, ".colophon .rating") == "★★★"
-  expect tab.stored(:local, "cat-helps-write.records") is none
-  expect tab.stored(:unsent, "cat-helps-write.best") is none
+  expect not has_stored_results(tab)
   tab.click("Write it again")
   expect tab.texts(css(".errand button i")).join(" ") == changed
 }
@@ -218,20 +211,13 @@ test "the warnings and the list follow the new word at once" {
   expect text_of(tab, ".word-list p").starts_with("No word is offered, since “kitten” needs")
 }
 
-// Opens the greeting with these prints, which are numbered as in the rules.
 fn open_greeting_among(prints: [Print]) -> BrowserTab {
   tab = open_game()
-  kept = """
-    \{"changed_at": "2020-01-01T00:00:00Z", "page": \{"folio": "lauds", "quill": 0, "typed": "",
-    "written": [], "prints": {json.encode<List<Print>>(prints)}, "cheeses": 3, "is_own": true,
-    "message": ["happy", "birthday", "my", "dear", "old", "furry", "friend"]}}
-    """
-  tab.store(:unsent, "cat-helps-write.page", kept)
-  tab.reload()
+  come_back_to(tab, page_with(prints, greeting, is_own: true))
   tab
 }
 
-const h_and_a: List<Print> = [Print { square: 8, letter: 'h' }, Print { square: 9, letter: 'a' }]
+const h_and_a: List<Print> = [print_at('h', 1, 9), print_at('a', 1, 10)]
 
 test "among prints, a word that would spoil the line is refused, and the hint follows another" {
   set_time_limit(120s)
@@ -272,7 +258,7 @@ test "blots don't bar a change of word, and the page comes back before and after
 
 test "a waiting print bars a word that it can't be saved with, and not another" {
   set_time_limit(120s)
-  tab = open_greeting_among([Print { square: 12, letter: 'n' }])
+  tab = open_greeting_among([print_at('n', 1, 13)])
   type_keys(tab, "the cat ")
   change(tab, "happy", "birthday")
   expect text_of(tab, "#objection") == Objection.spoiled.remark

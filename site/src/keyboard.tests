@@ -1,5 +1,6 @@
 import test_tabs { BoundingBox, BrowserTab, css, open_blank_tab, wait }
 import ./player { begin_own, first_message, screens, text_of, type_keys }
+import ./stored { store_page }
 
 with test_tabs
 
@@ -227,7 +228,7 @@ fn open_fresh_page(tab: BrowserTab, way: Way) {
     }
     :refused_page => {
       tab.scroll_by(css("html"), 0.0, 2000.0)
-      tab.store(:unsent, "cat-helps-write.page", "damaged")
+      store_page(tab, "damaged")
       tab.reload()
     }
   }

@@ -2,11 +2,13 @@
 import test_tabs { BrowserTab, TestColor, becomes_true, css, open_blank_tab, wait }
 import ./picture { Picture }
 import ./player {
-  open_commission, open_game, open_with_prints, play_good_word, screens, type_keys, waiting_prints,
+  first_message, open_commission, open_game, open_with_prints, play_good_word, screens, type_keys,
+  waiting_prints,
 }
 import ./reader { Hand, Mark, Reader, contrast, difference }
 import ./rules/grid { Print }
 import ./rules/helpers { page_after }
+import ./stored { come_back_to, page_with, print_at }
 
 with test_tabs
 
@@ -151,15 +153,10 @@ test "on every screen, a number is dark, large enough, inside its square and unl
 test "the eleven squares before a print show 1 to 11, in order" {
   set_time_limit(180s)
   tab = open_game()
-  kept = """
-    \{"changed_at": "2027-01-01T00:00:00Z", "page": \{"folio": "lauds", "written": [], "quill": 0,
-    "typed": "", "prints": [\{"square": 11, "letter": 108}], "cheeses": 3}}
-    """
-  tab.store(:unsent, "cat-helps-write.page", kept)
-  tab.reload()
+  come_back_to(tab, page_with([print_at('l', 1, 12)]))
   tab.resize(1280, 800, pixel_ratio: 2.0)
   wait(500ms)
-  expect waiting_prints(tab) == [Print { square: 11, letter: 'l' }]
+  expect waiting_prints(tab) == [print_at('l', 1, 12)]
   for square in 1..=11 { expect Reader(tab).number(1, square) == "{square}" }
 }
 
@@ -209,13 +206,7 @@ test "in the saved picture, each delivered word is red and underlined, and no ot
   tab.set_frame_rate(4)
 
   // The N will be gilded, and the S will be a blot in "cream".
-  kept = """
-    \{"changed_at": "2020-01-01T00:00:00Z", "page": \{"folio": "lauds", "quill": 0, "typed": "",
-    "written": [], "prints": [\{"square": 12, "letter": 110}, \{"square": 57, "letter": 115}],
-    "cheeses": 3, "message": ["never", "leave", "the", "cream", "near", "the", "cat"]}}
-    """
-  tab.store(:unsent, "cat-helps-write.page", kept)
-  tab.reload()
+  come_back_to(tab, page_with([print_at('n', 1, 13), print_at('s', 4, 4)], first_message))
   type_keys(tab, "the cat and never leave leave/cat/cream/so near/then/cats cat/")
   wait(2s)
   tab.click("Save a picture")

@@ -1,11 +1,12 @@
 import test_tabs { BrowserTab, css, wait }
 import ./player { desk_of, first_message, open_commission, open_game, text_of, type_keys }
+import ./stored { has_stored_results, store_earlier_release_results, store_page, stored_page }
 
 with test_tabs
 
 test "the list has ten commissions, two for each folio, with their best stars" {
   tab = open_game()
-  tab.store(:local, "cat-helps-write.records", `{"by_commission":{"feed":{"points":5,"stars":2}}}`)
+  store_earlier_release_results(tab, `{"by_commission":{"feed":{"points":5,"stars":2}}}`)
   tab.click("Commissions")
   expect tab.texts(css(".offer i")).size == 10 and tab.texts(css(".offer i"))[0] == first_message
   expect tab.texts(css(".offer > span")) == [
@@ -68,8 +69,8 @@ test "a page and results that were stored before there were commissions still op
     "prints":[\{"square":11,"letter":108}],"cheeses":2,"paid_line":0},
     "changed_at":"2027-01-01T00:00:00Z"}
     """
-  tab.store(:unsent, "cat-helps-write.page", kept)
-  tab.store(:local, "cat-helps-write.records", `{"by_folio":{"lauds":{"points":60,"stars":1}}}`)
+  store_page(tab, kept)
+  store_earlier_release_results(tab, `{"by_folio":{"lauds":{"points":60,"stars":1}}}`)
   tab.reload()
   expect text_of(tab, "[aria-current=true]") == "Terce ☆☆☆"
     and text_of(tab, "#stars-lauds") == "★☆☆"
@@ -113,7 +114,7 @@ test "a message of one's own is written at its folio, and comes back unless it's
   set_time_limit(120s)
   tab = open_game()
   records = `{"by_folio":{"lauds":{"points":6,"stars":1}},"by_commission":{"cream":{"stars":2}}}`
-  tab.store(:local, "cat-helps-write.records", records)
+  store_earlier_release_results(tab, records)
   tab.click("Terce")
   type_keys(tab, "the ")
   tab.click("Commissions")
@@ -128,8 +129,7 @@ test "a message of one's own is written at its folio, and comes back unless it's
     == "happy delivered|birthday owed|my owed|dear owed|old owed|furry owed|friend owed"
   expect text_of(tab, ".ledger dd").starts_with("25|0 of 16|0")
 
-  kept = tab.stored(:unsent, "cat-helps-write.page") else panic("no page is kept")
-  tab.store(:unsent, "cat-helps-write.page", kept.replace("furry", "zzz"))
+  store_page(tab, stored_page(tab).replace("furry", "zzz"))
   tab.reload()
   expect text_of(tab, "[aria-current=true]") == "Lauds ★☆☆"
   expect text_of(tab, ".errand") == "" and text_of(tab, "#lines li") == ""
@@ -151,6 +151,5 @@ test "one's own message sets no record, even if it's the same as one of the ten"
     tab.click("Write it again")
   }
 
-  expect tab.stored(:local, "cat-helps-write.records") is none
-  expect tab.stored(:unsent, "cat-helps-write.best") is none
+  expect not has_stored_results(tab)
 }

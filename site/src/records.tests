@@ -2,6 +2,7 @@ import test_tabs { BrowserTab, TabStorageArea }
 import ./player { open_game, text_of, type_keys }
 import ./rules/commissions { Commission }
 import ./rules/folios { Folio }
+import ./stored { store_earlier_release_results, store_results }
 
 with test_tabs
 
@@ -47,9 +48,9 @@ test "an earlier release's results count along with later ones, even if some can
   set_time_limit(120s)
   tab = open_game()
   older = `{"by_folio":{"lauds":{"points":2,"stars":2},"terce":{"points":9,"stars":1}}}`
-  tab.store(:local, "cat-helps-write.records", older)
+  store_earlier_release_results(tab, older)
   (later, terce) = each((`{"by_folio":{"terce":{"stars":3}}}`, "★★★"), (`{"by_f`, "★☆☆"))
-  tab.store(:unsent, "cat-helps-write.best", later)
+  store_results(tab, later)
   tab.reload()
   for (title, points) in [("Lauds", 3), ("Terce", 9)] {
     tab.click(title)

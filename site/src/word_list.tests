@@ -1,5 +1,6 @@
 import test_tabs
-import ./player { open_commission, open_game, open_with_prints, text_of, type_keys }
+import ./player { first_message, open_commission, open_game, open_with_prints, text_of, type_keys }
+import ./stored { come_back_to, page_with, print_at }
 
 with test_tabs
 
@@ -48,13 +49,7 @@ test "the list leaves the owed word its room, and says so if that empties it" {
 test "it says so before a letter is typed too, when the owed word runs through a print" {
   set_time_limit(120s)
   tab = open_game()
-  kept = """
-    \{"changed_at": "2020-01-01T00:00:00Z", "page": \{"folio": "lauds", "quill": 0, "typed": "",
-    "written": [], "prints": [\{"square": 17, "letter": 114}], "cheeses": 3,
-    "message": ["never", "leave", "the", "cream", "near", "the", "cat"]}}
-    """
-  tab.store(:unsent, "cat-helps-write.page", kept)
-  tab.reload()
+  come_back_to(tab, page_with([print_at('r', 1, 18)], first_message))
   type_keys(tab, "the cat naps ")
   expect text_of(tab, ".word-list p").starts_with("No word is offered, since “never” needs")
   type_keys(tab, "n")

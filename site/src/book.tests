@@ -1,12 +1,13 @@
 import test_tabs { BrowserTab, becomes_true, wait }
 import ./player {
-  desk_of, first_message, open_game, open_with_prints, play_perfectly, text_of, type_keys,
+  desk_of, first_message, open_commission, open_game, open_with_prints, play_perfectly, points_of,
+  text_of, type_keys,
 }
 import ./rules/grid { Letter, Print }
 import ./rules/helpers { commission_after, plan_from, press }
 import ./rules/hints { Mouse }
 import ./rules/keeping { Desk }
-import ./stored { come_back_to, store_earlier_release_results }
+import ./stored { come_back_to, page_with, print_at, store_earlier_release_results }
 
 with test_tabs
 
@@ -32,6 +33,15 @@ test "a finished page ignores more typing, and the next folio starts clean" {
   expect text_of(tab, ".ledger dd") == "0|0 of 14|0" and tab.is_visible("Ask the mouse (3 left)")
   type_keys(tab, "so ")
   expect text_of(tab, "#lines li") == "so"
+}
+
+test "going on from a commission opens the next plain folio" {
+  tab = open_commission()
+  type_keys(tab, "a/a/a/a/a/a/a/")
+  tab.click("On to Terce")
+  expect text_of(tab, "[aria-current=true]") == "Terce ☆☆☆" and text_of(tab, ".errand") == ""
+  expect text_of(tab, "#remark")
+    == "The cat takes an interest. Gild 14 prints to fill the margins with flowers."
 }
 
 test "a half-written page is only given up after a question" {
@@ -171,4 +181,17 @@ test "the abbot still speaks of the blots on a page that has them" {
   expect becomes_true(10s, () => text_of(tab, "#prints-waiting li") != "")
   type_keys(tab, "cat/")
   expect text_of(tab, ".verdict") == "“A handsome page. I shall hold my thumb over the blots.”"
+}
+
+test "half of the goal earns the first star, and the abbot's verdict follows" {
+  set_time_limit(120s)
+  (printed_lines, points, stars, verdict) = each(
+    (4, "46", "☆☆☆", "“Which of you was holding the quill?”"),
+    (5, "56", "★☆☆", "“There is promise here. There is also fur.”"),
+  )
+  tab = open_game()
+  come_back_to(tab, page_with(List.filled_by(printed_lines, i => print_at('a', i + 1, 6))))
+  type_keys(tab, "the cat/".repeat(7))
+  expect points_of(tab) == points and text_of(tab, ".colophon .rating") == stars
+  expect text_of(tab, ".verdict") == verdict
 }

@@ -1,6 +1,9 @@
 import random
 import test_tabs { BrowserTab, TestColor, becomes_true, wait }
-import ./player { desk_of, open_game, open_with_prints, text_of, type_keys, waiting_prints }
+import ./player {
+  begin_own, change, desk_of, message_of, open_game, open_with_prints, text_of, type_keys,
+  waiting_prints,
+}
 import ./reader { Reader }
 import ./stored {
   has_stored_page, store_earlier_release_results, store_page, store_results, stored_page,
@@ -146,6 +149,21 @@ test "an old tab that's written in is kept again, with all of its prints" {
   before = desk_of(tab)
   tab.reload()
   expect text_of(tab, "#lines li") == "the dog" and desk_of(tab) == before
+}
+
+test "changing a word in an old tab keeps its page again, unless the change is refused" {
+  set_time_limit(120s)
+  (typed, writing, owed) = each(("good", "happy", "good"), ("zzz", "happy cat", "old"))
+  first = open_game()
+  begin_own(first)
+  type_keys(first, "happy ")
+  second = open_game()
+  type_keys(second, "cat ")
+  second.close()
+  change(first, "old", typed)
+  first.reload()
+  expect text_of(first, "#lines li") == writing
+  expect message_of(first) == "happy birthday my dear {owed} furry friend"
 }
 
 test "with one tab, a print is kept after a page was refused, or a move couldn't be stored" {
@@ -334,4 +352,33 @@ test "if nothing can be stored, the game says so, and still plays by taps" {
   tab.click("On to Terce")
   type_keys(tab, "so ")
   expect text_of(tab, "#lines li") == "so" and not has_stored_page(tab)
+}
+
+// On a message of one's own, "happy" was changed to "birthday" once the H and the A were blots.
+const changed_page = `{"page":{"folio":"lauds","written":[{"start":0,"text":"the"},{"start":4,"text":"cat"},{"start":8,"text":"a"}],"quill":10,"typed":"bir","prints":[{"square":8,"letter":104},{"square":9,"letter":97}],"cheeses":2,"paid_line":0,"message":["birthday","birthday","my","dear","old","furry","friend"],"is_own":true},"changed_at":"2027-01-08T12:00:00Z","played_at":"2027-01-08T12:00:00Z"}`
+
+test "a stored page with every field opens, and is stored again with the same fields" {
+  set_time_limit(120s)
+  tab = open_game()
+  store_page(tab, changed_page)
+  tab.reload()
+  expect text_of(tab, "#lines li") == "the cat a"
+  expect text_of(tab, "#draft") == "Typing “bir” at line 1, square 11"
+  expect text_of(tab, ".ledger dd") == "7|0 of 10|2"
+  expect tab.is_visible("Ask the mouse (2 left)")
+  expect text_of(tab, "#whisper") == "The mouse suggests: birthday"
+  type_keys(tab, "thday ")
+  expect text_of(tab, ".ledger dd") == "35|0 of 10|2"
+
+  page = `{"folio":"lauds","written":[{"start":0,"text":"the"},{"start":4,"text":"cat"},{"start":8,"text":"a"},{"start":10,"text":"birthday"}],"quill":18,"typed":"","prints":[{"square":8,"letter":104},{"square":9,"letter":97}],"cheeses":2,"paid_line":0,"message":["birthday","birthday","my","dear","old","furry","friend"],"is_own":true}`
+  now = json.decode<Dated>(stored_page(tab)).changed_at
+  expect stored_page(tab) == "\{\"page\":{page},\"changed_at\":\"{now}\",\"played_at\":\"{now}\"}"
+}
+
+test "the same page gives way to a fresh Lauds if it isn't marked as one's own" {
+  tab = open_game()
+  fresh = desk_of(tab)
+  store_page(tab, changed_page.replace(`"is_own":true`, `"is_own":false`))
+  tab.reload()
+  expect desk_of(tab) == fresh
 }

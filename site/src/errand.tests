@@ -1,7 +1,7 @@
 import test_tabs { BrowserTab, css, wait }
 import ./player {
-  begin_own, desk_of, first_message, greeting, open_commission, open_game, text_of, type_keys,
-  waiting_prints,
+  begin_own, change, choose, desk_of, first_message, greeting, message_of, offer, open_commission,
+  open_game, points_of, text_of, type_keys, waiting_prints,
 }
 import ./reader { Reader }
 import ./rules/grid { Print }
@@ -71,20 +71,6 @@ fn open_greeting() -> BrowserTab {
   tab = open_game()
   begin_own(tab)
   tab
-}
-
-fn message_of(tab: BrowserTab) -> Text { tab.texts(css(".errand i")).join(" ") }
-fn points_of(tab: BrowserTab) -> Text { text_of(tab, ".ledger div:first-child dd") }
-fn choose(tab: BrowserTab, word: Str) { tab.click(css(".errand button i", text: word)) }
-
-fn offer(tab: BrowserTab, typed: Str) {
-  tab.type(css("#new-word"), typed)
-  tab.click("Change the word")
-}
-
-fn change(tab: BrowserTab, word: Str, typed: Str) {
-  choose(tab, word)
-  offer(tab, typed)
 }
 
 test "a later line's word is changed for nothing, and only the new one is delivered" {

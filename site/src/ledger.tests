@@ -1,5 +1,7 @@
 import test_tabs
-import ./player { open_with_prints, text_of, type_keys }
+import ./player { open_game, open_with_prints, text_of, type_keys }
+import ./rules/keeping { Kept }
+import ./stored { come_back_to, page_with, print_at }
 
 with test_tabs
 
@@ -19,6 +21,16 @@ test "two prints in one word are worth double" {
   type_keys(tab, " ")
   expect text_of(tab, "#remark") == "Gilded the A and the L in one word, for 2 times their worth!"
   expect text_of(tab, ".ledger dd") == "51|2 of 10|0"
+}
+
+test "three are worth triple" {
+  tab = open_game()
+  prints = [print_at('n', 1, 5), print_at('i', 1, 6), print_at('c', 1, 7)]
+  come_back_to(tab, Kept { ..page_with(prints), folio: :terce })
+  type_keys(tab, "the nice ")
+  expect text_of(tab, ".ledger dd") == "97|3 of 14|0"
+  expect text_of(tab, "#remark")
+    == "Gilded the N and the I and the C in one word, for 3 times their worth!"
 }
 
 test "the player is warned before a blot, and told of it afterward" {

@@ -1,5 +1,8 @@
 import test_tabs { BrowserTab, css, wait }
-import ./player { desk_of, first_message, open_commission, open_game, text_of, type_keys }
+import ./player {
+  change, desk_of, first_message, greeting, message_of, open_commission, open_game, text_of,
+  type_keys,
+}
 import ./stored { has_stored_results, store_earlier_release_results, store_page, stored_page }
 
 with test_tabs
@@ -95,6 +98,8 @@ test "a refused message stays to be corrected, and the game stands still meanwhi
   tab.click("Commissions")
   for (text, refusal) in [
     ("happy birthday", "That has 2 words, and a message needs 7."),
+    // A no-break space doesn't separate words.
+    ("happy\u{a0}birthday my dear old furry friend", "That has 6 words, and a message needs 7."),
     ("happy birthday my zzz old qqq friend", "“zzz” is not in the word list."),
   ] {
     offer_own(tab, text, "Nones")
@@ -135,6 +140,20 @@ test "a message of one's own is written at its folio, and comes back unless it's
   expect text_of(tab, ".errand") == "" and text_of(tab, "#lines li") == ""
   tab.click("Commissions")
   expect text_of(tab, "#about-cream") == "Lauds ★★☆"
+}
+
+test "the field keeps a message as it was typed until a reload, whatever is changed on the page" {
+  set_time_limit(120s)
+  tab = open_game()
+  tab.click("Commissions")
+  offer_own(tab, greeting, "Nones")
+  change(tab, "old", "good")
+  tab.click("Commissions")
+  expect tab.value(field) == greeting and tab.value("Its folio") == "nones"
+  tab.reload()
+  expect message_of(tab) == "happy birthday my dear good furry friend"
+  tab.click("Commissions")
+  expect tab.value(field) == "" and tab.value("Its folio") == "lauds"
 }
 
 test "one's own message sets no record, even if it's the same as one of the ten" {

@@ -69,6 +69,20 @@ pub fn begin_own(tab: BrowserTab, text: Str = greeting) {
   tab.click("Write my message")
 }
 
+pub fn message_of(tab: BrowserTab) -> Text { tab.texts(css(".errand i")).join(" ") }
+pub fn points_of(tab: BrowserTab) -> Text { text_of(tab, ".ledger div:first-child dd") }
+pub fn choose(tab: BrowserTab, word: Str) { tab.click(css(".errand button i", text: word)) }
+
+pub fn offer(tab: BrowserTab, typed: Str) {
+  tab.type(css("#new-word"), typed)
+  tab.click("Change the word")
+}
+
+pub fn change(tab: BrowserTab, word: Str, typed: Str) {
+  choose(tab, word)
+  offer(tab, typed)
+}
+
 // Reads a square from text that ends as "A at line 2, square 5" does.
 fn square_in(text: Str) -> Int {
   numbers = text.replace(",", "").words().list().filter_map(word => word.to_int())

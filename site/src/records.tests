@@ -1,8 +1,8 @@
-import test_tabs { BrowserTab, TabStorageArea }
+import test_tabs { BrowserTab, TabStorageArea, css }
 import ./player { open_game, text_of, type_keys }
 import ./rules/commissions { Commission }
 import ./rules/folios { Folio }
-import ./stored { store_earlier_release_results, store_results }
+import ./stored { store_page, store_earlier_release_results, store_results }
 
 with test_tabs
 
@@ -60,4 +60,23 @@ test "an earlier release's results count along with later ones, even if some can
   }
 
   expect text_of(tab, "nav .rating") == "★★☆|{terce}|☆☆☆|☆☆☆|☆☆☆"
+}
+
+test "an unmarked message only counts as one of the ten at that commission's own folio" {
+  set_time_limit(120s)
+  (folio, changeable, best) = each(
+    ("lauds", 0, "Your best on this commission is 26 points."),
+    ("terce", 7, "No best result is kept for a message of your own."),
+  )
+  tab = open_game()
+  kept = """
+    \{"changed_at": "2020-01-01T00:00:00Z", "page": \{"folio": "{folio}", "quill": 0, "typed": "",
+    "written": [], "prints": [], "cheeses": 3,
+    "message": ["never", "leave", "the", "cream", "near", "the", "cat"]}}
+    """
+  store_page(tab, kept)
+  tab.reload()
+  expect tab.count(css(".errand button")) == changeable
+  type_keys(tab, "never/a/a/a/a/a/a/")
+  expect text_of(tab, "#best") == best
 }

@@ -4,8 +4,8 @@ import widgets/dialog
 import ./easel
 import ./game
 import ./records
+import ./rules/desks { Desk }
 import ./rules/folios { Folio }
-import ./rules/jobs { Job }
 import ./rules/score { Stars }
 
 // The browser keeps only one page, so a half-written one isn't replaced without asking.
@@ -20,7 +20,7 @@ pub view Contents() {
         aria-describedby="stars-{folio.name}"
         aria-current={game.job == :plain(folio)}
         title={folio.mood}
-        on.click={await turn_to(:plain(folio))}
+        on.click={await turn_to(Desk.plain(folio))}
       >
         {folio.title}
         <span id="stars-{folio.name}"><Rating stars={records.best(:plain(folio)).stars}/></span>
@@ -29,8 +29,8 @@ pub view Contents() {
   </nav>
 }
 
-pub fn turn_to(job: Job) {
-  if not @is_half_written or await confirm_leaving() { game.open(job) }
+pub fn turn_to(fresh: Desk) {
+  if not @is_half_written or await confirm_leaving() { game.open(fresh) }
   await next_draw()
   game.focus_desk()
 }
@@ -80,13 +80,15 @@ pub view Colophon() {
       match game.job {
         :plain(folio) => "Your best at {folio.title} is {@best}."
         :offered(_) => "Your best on this commission is {@best}."
-        :own(_, _) => "No best result is kept for a message of your own."
+        :own(_) => "No best result is kept for a message of your own."
       }
     </p>
     if game.folio.next() is some(next) {
-      <button class="primary" on.click={await turn_to(:plain(next))}>"On to {next.title}"</button>
+      <button class="primary" on.click={await turn_to(Desk.plain(next))}>
+        "On to {next.title}"
+      </button>
     }
-    <button on.click={await turn_to(game.job)}>
+    <button on.click={await turn_to(game.on_desk().afresh())}>
       <Icon name={icons.feather}/>"Write it again"
     </button>
     <button on.click={await easel.save_picture()}>

@@ -6,7 +6,7 @@ import ./player {
 import ./rules/grid { Letter, Print }
 import ./rules/helpers { commission_after, plan_from, press }
 import ./rules/hints { Mouse }
-import ./rules/keeping { Desk }
+import ./rules/keeping
 import ./stored { come_back_to, page_with, print_at, store_earlier_release_results }
 
 with test_tabs
@@ -152,7 +152,7 @@ fn open_nearly_finished() -> BrowserTab {
   press(edit page, "never it has/leave it has/the it has/cream it has/near it has/the/")
   tab = open_game()
   store_earlier_release_results(tab, `{"by_folio":{"lauds":{"points":5,"stars":1}}}`)
-  come_back_to(tab, keeping.keep(Desk { folio: :lauds, page, mouse: Mouse() }))
+  come_back_to(tab, keeping.keep(Desk { job: :offered(:cream), page, mouse: Mouse() }))
   tab
 }
 

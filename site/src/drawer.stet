@@ -2,6 +2,7 @@
 import json { Json }
 import storage
 import ./game
+import ./rules/desks { Desk }
 import ./rules/keeping { Kept }
 
 // `played_at` is the latest change that was made in a tab where the player has done something.
@@ -29,13 +30,14 @@ var seen: Dated? = none
 var is_played = false
 
 // Keeps a page that the player has just changed, in place of any other.
-pub fn put(page: Kept) {
+pub fn put(desk: Desk) {
   @is_played = true
-  save(page)
+  save(keeping.keep(desk))
 }
 
 // Keeps a page that only the cat has changed, unless another tab has been played since.
-pub fn put_print(page: Kept) {
+pub fn put_print(desk: Desk) {
+  page = keeping.keep(desk)
   @saved.read_again()
   if @saved.value is some(dated) and not is_followed_by(dated, page) { return }
   save(page)

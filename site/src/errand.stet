@@ -16,7 +16,7 @@ pub view Errand() {
     for line, word in message.words key line {
       standing = delivery.standing(game.page, line) else continue
       <li class="is-{standing.name}" class.is-current={line == line_of(game.page.quill)}>
-        if game.job is :own(_, _) and standing == :owed {
+        if game.job is :own(_) and standing == :owed {
           <button
             class="plain"
             aria-label="Change “{word}”, owed on line {line + 1}"

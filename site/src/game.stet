@@ -2,11 +2,11 @@
 import ./drawer
 import ./records
 import ./rules/cat { Cat }
+import ./rules/desks { Desk }
 import ./rules/folios { Folio }
 import ./rules/grid { Print }
 import ./rules/hints { Mouse }
 import ./rules/jobs { Job }
-import ./rules/keeping { Desk, Kept }
 import ./rules/lexicon
 import ./rules/manuscript { Manuscript }
 import ./rules/moves { Move }
@@ -38,14 +38,12 @@ fn new_cat(chosen: Folio, sheet: Manuscript) -> Cat {
   Cat(chosen, Random.below(1_000_000_000), sheet)
 }
 
-fn kept() -> Kept {
-  keeping.keep(Desk { folio: @folio, page: @page, mouse: @mouse, is_own: @job is :own(_, _) })
-}
+pub fn on_desk() -> Desk { Desk { job: @job, page: @page, mouse: @mouse } }
 
 pub fn resume(desk: Desk) {
-  @job = Job(desk.folio, desk.page.message, desk.is_own)
+  @job = desk.job
   @page = desk.page
-  @cat = new_cat(desk.folio, desk.page)
+  @cat = new_cat(desk.job.folio(), desk.page)
   @mouse = desk.mouse
   @changed_at = Map()
   @reaction = none
@@ -54,12 +52,11 @@ pub fn resume(desk: Desk) {
   if @page.is_full() { records.enter(@job, @tally) }
 }
 
-pub fn open(chosen: Job) {
-  blank = Manuscript(message: chosen.message())
-  resume(Desk { folio: chosen.folio(), page: blank, mouse: Mouse(), is_own: chosen is :own(_, _) })
-  drawer.put(kept())
+pub fn open(fresh: Desk) {
+  resume(fresh)
+  drawer.put(on_desk())
   scroll_to_page()
-  @reaction = if chosen is :plain(_) {
+  @reaction = if fresh.job is :plain(_) {
     "{@folio.mood} Gild {@folio.goal} prints to fill the margins with flowers."
   } else {
     "{@folio.mood} Gild {@folio.goal} prints, and give each line its word."
@@ -73,7 +70,7 @@ pub fn advance(seconds: F64) {
   @time += seconds
   print = @cat.advance(edit @page, seconds) else return
   @changed_at[print.square] = @time
-  drawer.put_print(kept())
+  drawer.put_print(on_desk())
   sound.thump()
 }
 
@@ -91,23 +88,23 @@ pub fn play(move: Move) {
   sound.scratch()
   @reaction = none
   waiting = @page.prints_that_are(:waiting)
-  before = kept()
+  before = on_desk()
   apply(move) catch refusal { @reaction = remarks.for_refusal(@page, refusal) }
 
   // A key that changes nothing leaves another tab's page as the one that's kept.
-  if kept() != before { drawer.put(kept()) }
+  if on_desk() != before { drawer.put(on_desk()) }
   @cat.notice_writing(@page)
-  if @page.written.size > before.written.size { @cat.notice_word() }
-  if @page.quill > before.quill {
+  if @page.written.size > before.page.written.size { @cat.notice_word() }
+  if @page.quill > before.page.quill {
     settle(waiting.filter(print => @page.fate(print) != :waiting))
   }
 }
 
 // If this fails, nothing has changed.
 pub fn reword(line: Int, typed: Str) {
-  before = kept()
+  before = on_desk()
   @job.reword(edit @page, line, typed)
-  if kept() != before { drawer.put(kept()) }
+  if on_desk() != before { drawer.put(on_desk()) }
   @cat.notice_writing(@page)
   @reaction = remarks.for_rewording(@page, @whisper, line)
 }

@@ -4,8 +4,8 @@ import ./book { Rating }
 import ./game
 import ./records
 import ./rules/commissions { Commission }
+import ./rules/desks { Desk }
 import ./rules/folios { Folio }
-import ./rules/jobs { Job }
 import ./rules/message { Message }
 
 // These outlast the dialog, so a message isn't lost by answering "Keep writing".
@@ -15,12 +15,12 @@ var own_folio = Folio.lauds
 pub view CommissionsButton() {
   var is_open = false
 
-  action close(chosen: Job?) {
+  action close(chosen: Desk?) {
     skip if running
 
     @is_open = false
-    if chosen is some(job) {
-      await book.turn_to(job)
+    if chosen is some(fresh) {
+      await book.turn_to(fresh)
     } else {
       await next_draw()
       game.focus_desk()
@@ -40,7 +40,7 @@ pub view CommissionsButton() {
       <p>"Each line of the page owes one word of the message."</p>
       <ul>
         for offer in Commission.all {
-          <li><Offer offer={offer} on.choose={close(:offered(offer))}/></li>
+          <li><Offer offer={offer} on.choose={close(Desk.offered(offer))}/></li>
         }
       </ul>
       <OwnMessage on.choose={close(value)}/>
@@ -63,7 +63,7 @@ view Offer(offer: Commission, on.choose) {
   </button>
 }
 
-view OwnMessage(on.choose: Job) {
+view OwnMessage(on.choose: Desk) {
   var refusal = ""
 
   fn submit() {
@@ -74,7 +74,7 @@ view OwnMessage(on.choose: Job) {
       return
     }
 
-    on.choose(:own(@own_folio, message))
+    on.choose(Desk.own(@own_folio, message))
   }
 
   <form on.submit={submit()}>

@@ -23,7 +23,7 @@ fn Records.best(self, job: Job) -> Best {
   match job {
     :plain(folio) => @by_folio.get(folio.name) else Best {}
     :offered(offer) => @by_commission.get(offer.name) else Best {}
-    :own(_, _) => Best {}
+    :own(_) => Best {}
   }
 }
 
@@ -33,7 +33,7 @@ pub fn enter(job: Job, tally: Tally) {
     :plain(folio) => @saved.change(records => improve(edit records.by_folio, folio.name, latest))
     :offered(offer) =>
       @saved.change(records => improve(edit records.by_commission, offer.name, latest))
-    :own(_, _) => {}
+    :own(_) => {}
   }
 }
 

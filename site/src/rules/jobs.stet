@@ -4,44 +4,26 @@ import ./delivery
 import ./folios { Folio }
 import ./grid { Word, line_of, lines }
 import ./manuscript { Manuscript, carries_on }
-import ./message { Message }
+import ./message
 import ./planner
 import ./rewording { Objection }
 
-// A player's own message is never one of the ten, even if it has the same words.
-pub type Job = plain(Folio) | offered(Commission) | own(Folio, Message)
-
-pub fn Job.new(folio: Folio, message: Message?, is_own: Bool) -> Job {
-  claim result.folio() == folio and result.message() == message
-  claim not (is_own and result is :offered(_))
-
-  words = message else return :plain(folio)
-  found = Commission.all.first_where(offer => offer.folio == folio and offer.message() == words)
-  if found is some(offer) and not is_own { :offered(offer) } else { :own(folio, words) }
-}
+// The message isn't part of this, since it's on the page. A player's own is never one of the ten,
+// even if it has the same words.
+pub type Job = plain(Folio) | offered(Commission) | own(Folio)
 
 pub fn Job.folio(self) -> Folio {
   match self {
-    :plain(folio) | :own(folio, _) => folio
+    :plain(folio) | :own(folio) => folio
     :offered(offer) => offer.folio
   }
 }
 
-pub fn Job.message(self) -> Message? {
-  match self {
-    :plain(_) => none
-    :offered(offer) => offer.message()
-    :own(_, message) => message
-  }
-}
-
-// Changes a line's word to the one that was typed, on the page and for whenever it's written again.
-pub fn Job.reword(edit self, edit page: Manuscript, line: Int, typed: Str) {
+// Changes a line's word to the one that was typed.
+pub fn Job.reword(self, edit page: Manuscript, line: Int, typed: Str) {
   // The ten commissions always keep their messages.
-  claim if old self is not :own(_, _) { fails }
-  claim if fails { identical(self, old self) and identical(page, old page) }
-  claim if succeeds { self is :own(_, _) and @message() == page.message }
-  claim @folio() == (old self).folio()
+  claim if self is not :own(_) { fails }
+  claim if fails { identical(page, old page) }
 
   // Nothing else on the page changes, and no word is delivered, missed or owed again by it.
   claim page.written == old page.written and page.typed == old page.typed
@@ -65,7 +47,6 @@ pub fn Job.reword(edit self, edit page: Manuscript, line: Int, typed: Str) {
     }
   }
 
-  :own(folio, _) = copy self else fail Objection.not_own
+  if self is not :own(_) { fail Objection.not_own }
   page.reword(line, message.parse_word(typed))
-  self = Job(folio, page.message, true)
 }

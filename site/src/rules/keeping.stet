@@ -1,18 +1,19 @@
 // How a page is put away, and taken out again. What was stored may have been damaged or forged, so
 // it's written out afresh, under the same rules as any other page.
 import json { Json }
+import ./commissions { Commission }
 import ./delivery
+import ./desks { Desk }
 import ./folios { Folio }
 import ./grid { Letter, Print, Word, line_of, lines }
 import ./hints { Mouse }
+import ./jobs { Job }
 import ./manuscript { Manuscript }
 import ./message { Message }
 import ./mischief
 import ./rewording
 
-// `is_own` says that the page's message was typed by the player.
-pub data Desk { folio: Folio, page: Manuscript, mouse: Mouse, is_own: Bool = false }
-
+// A desk as it's stored. `is_own` says that the message was typed by the player.
 pub data Kept {
   folio: Folio,
   written: List<Word>,
@@ -28,9 +29,9 @@ pub data Kept {
 Kept is Json
 
 pub fn keep(desk: Desk) -> Kept {
-  Desk { folio, page, mouse, is_own } = desk
+  Desk { job, page, mouse } = desk
   Kept {
-    folio,
+    folio: job.folio(),
     written: page.written,
     quill: page.quill,
     typed: page.typed,
@@ -38,13 +39,40 @@ pub fn keep(desk: Desk) -> Kept {
     cheeses: mouse.cheeses,
     paid_line: mouse.paid_line,
     message: page.message?.words,
-    is_own,
+    is_own: job is :own(_),
   }
+}
+
+spec fn is_on_offer(folio: Folio, message: Message?) -> Bool {
+  any offer in Commission.all { offer.folio == folio and offer.message() == message }
+}
+
+// A commission's name isn't stored, so it's known by its folio and its message. Any other message
+// counts as the player's own, whether or not it's marked so.
+fn job_for(folio: Folio, message: Message?, is_own: Bool) -> Job {
+  claim result.folio() == folio and (result is :plain(_)) == (message is none)
+  claim if result is :offered(offer) { offer.message() == message and not is_own }
+  claim if result is :own(_) { is_own or not is_on_offer(folio, message) }
+
+  words = message else return :plain(folio)
+  if is_own { return :own(folio) }
+  found = Commission.all.first_where(offer => offer.folio == folio and offer.message() == words)
+  if found is some(offer) { :offered(offer) } else { :own(folio) }
 }
 
 // Gives none if the rules don't allow such a page.
 pub fn restore(kept: Kept) -> Desk? {
-  claim if result is some(desk) { keep(desk) == kept and desk.mouse.cheeses <= 3 }
+  claim if result is some(desk) {
+    keep(desk) == Kept { ..kept, is_own: desk.job is :own(_) } and desk.mouse.cheeses <= 3
+  }
+
+  claim if result is some(desk) {
+    match desk.job {
+      :plain(_) => desk.page.message is none
+      :offered(offer) => desk.page.message == offer.message() and not kept.is_own
+      :own(folio) => kept.is_own or not is_on_offer(folio, desk.page.message)
+    }
+  }
 
   // The prints can all go on first. The words that were before one on its line, followed by the
   // plan that made it fair, are a plan for that line of a blank page.
@@ -64,8 +92,8 @@ pub fn restore(kept: Kept) -> Desk? {
   write_out(edit page, kept, edit unexplained) catch _ { return none }
   if not unexplained.is_empty() { return none }
   mouse = try Mouse.after(page, kept.cheeses, kept.paid_line)
-  desk = Desk { folio: kept.folio, page, mouse, is_own: kept.is_own }
-  if keep(desk) == kept { desk } else { none }
+  desk = Desk { job: job_for(kept.folio, page.message, kept.is_own), page, mouse }
+  if keep(desk) == Kept { ..kept, is_own: desk.job is :own(_) } { desk } else { none }
 }
 
 // Whether the line couldn't be given its word now, if it had another.
@@ -92,5 +120,16 @@ fn write_out(edit page: Manuscript, kept: Kept, edit unexplained: List<Int>) {
 // Whatever comes back is the same folio, message, page and mouse, and so has the same score and
 // cheese.
 pub proof fn coming_back_changes_nothing(left: Desk) {
-  claim if restore(keep(left)) is some(found) { found == left }
+  claim if restore(keep(left)) is some(found) {
+    found.job.folio() == left.job.folio() and found.page == left.page and found.mouse == left.mouse
+  }
+
+  // One's own message is still that, and one of the ten never comes back as one's own.
+  claim if restore(keep(left)) is some(found) and left.page.message is some(message) {
+    match left.job {
+      :own(_) => found.job == left.job
+      :offered(offer) => message != offer.message() or found.job is :offered(_)
+      :plain(_) => true
+    }
+  }
 }

@@ -1,13 +1,33 @@
 import random
 import ./cat { Cat }
-import ./commissions { Commission }
 import ./delivery
 import ./helpers { careless_move, commission_after, plan_from, press }
 import ./moves
 
-fn play_and_come_back(folio: Folio, message: Message?, seed: Int) {
-  var tabby = Cat(folio, seed)
-  var page = Manuscript(message: message)
+test "each job is known again by its folio, its message and whose that is" {
+  offer = each(Commission.all)
+  for desk in [
+    Desk.plain(offer.folio),
+    Desk.offered(offer),
+    Desk.own(offer.folio, offer.message()),
+  ] {
+    expect restore(keep(desk)) == desk
+  }
+}
+
+test "a message that isn't on offer at its folio counts as the player's own" {
+  (folio, text) = each((Folio.terce, Commission.cream.text), (Folio.lauds, "a a a a a a a"))
+  desk = Desk.own(folio, Message.parse(text))
+  expect restore(Kept { ..keep(desk), is_own: false }) == desk
+}
+
+test "a page with no message is a plain folio, even if it's marked as one's own" {
+  expect restore(Kept { ..keep(Desk.plain(:nones)), is_own: true }) == Desk.plain(:nones)
+}
+
+fn play_and_come_back(fresh: Desk, seed: Int) {
+  var tabby = Cat(fresh.job.folio(), seed)
+  var page = fresh.page
   var mouse = Mouse()
   var rng = random.new(seed)
   while not page.is_full() {
@@ -21,26 +41,27 @@ fn play_and_come_back(folio: Folio, message: Message?, seed: Int) {
 
     tabby.notice_writing(page)
     if rng.below(10) > 0 and not page.is_full() { continue }
-    desk = Desk { folio, page, mouse, is_own: message is not none and seed % 2 == 0 }
+    desk = Desk { job: fresh.job, page, mouse }
     expect restore(json.decode<Kept>(json.encode(keep(desk)))) == desk
   }
 }
 
 test "every page that can be played comes back as it was" (folio: Folio, seed: u16) {
   set_time_limit(120s)
-  play_and_come_back(folio, none, seed)
+  play_and_come_back(Desk.plain(folio), seed)
 }
 
 test "so does every commission" {
   set_time_limit(180s)
   (offer, seed) = (each(Commission.all), each(0..6))
-  play_and_come_back(offer.folio, offer.message(), 6 * Int(offer) + seed)
+  fresh = if seed % 2 == 0 { Desk.own(offer.folio, offer.message()) } else { Desk.offered(offer) }
+  play_and_come_back(fresh, 6 * Int(offer) + seed)
 }
 
 test "a message that isn't seven listed words is damage, and so is a print that spoils one" {
   var page = commission_after("the cat ")
   expect page.stamp(Print { square: 12, letter: 'n' }, plan_from(8, "and never"))
-  text = json.encode(keep(Desk { folio: :lauds, page, mouse: Mouse() }))
+  text = json.encode(keep(Desk { job: :offered(:cream), page, mouse: Mouse() }))
   expect restore(json.decode<Kept>(text))?.page == page
   (from, to) = each(
     (`"cream"`, `"zzz"`),
@@ -70,7 +91,7 @@ fn comes_back_owing_birthday(keys: Str, is_own: Bool) -> Bool {
 
   press(edit page, keys)
   message: List<Text> = ["my", "birthday", "cat", "is", "a", "good", "friend"]
-  restore(Kept { ..keep(Desk { folio: :lauds, page, mouse: Mouse(), is_own }), message })
+  restore(Kept { ..keep(Desk { job: :own(:lauds), page, mouse: Mouse() }), message, is_own })
     is not none
 }
 
@@ -103,7 +124,7 @@ fn sample() -> Kept {
   press(edit page, "the cat/")
   expect mouse.ask(edit page) == :whispered
   press(edit page, "so sa")
-  keep(Desk { folio: :lauds, page, mouse })
+  keep(Desk { job: :plain(:lauds), page, mouse })
 }
 
 test "a page that the rules don't allow is refused" {
@@ -160,6 +181,11 @@ test "nothing that's stored makes the game panic" (stored: Kept) {
     Kept { ..sound, typed: stored.typed },
     Kept { ..sound, cheeses: stored.cheeses, paid_line: stored.paid_line },
   ] {
-    if restore(kept) is some(desk) { expect keep(desk) == kept }
+    desk = restore(kept) else continue
+    is_offered = Commission.all.any(
+      offer => offer.folio == kept.folio and offer.message().words == kept.message
+    )
+    is_own = kept.message is not none and (kept.is_own or not is_offered)
+    expect keep(desk) == Kept { ..kept, is_own }
   }
 }

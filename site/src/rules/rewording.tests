@@ -1,11 +1,12 @@
 import json
 import random
 import ./cat { Cat }
+import ./desks { Desk }
 import ./folios { Folio }
 import ./grid { Print }
 import ./helpers { careless_move, commission_after, plan_from, press }
 import ./hints { Mouse }
-import ./keeping { Desk, Kept }
+import ./keeping { Kept }
 import ./moves
 import ./score
 
@@ -108,7 +109,7 @@ test "however words are changed in play, the rest stays, and the page comes back
       expect can_be_finished(page, line) or not can_be_finished(before, line)
     }
 
-    desk = Desk { folio, page, mouse, is_own: true }
+    desk = Desk { job: :own(folio), page, mouse }
     expect keeping.restore(json.decode<Kept>(json.encode(keeping.keep(desk)))) == desk
   }
 

@@ -120,7 +120,7 @@ fn is_sound(page: Manuscript, word: Str) -> Bool {
   var after = copy page
   after.retype(word) catch _ { return false }
   after.ink_word()
-  after.prints_that_are(:blotted).is_empty() and planner.finish_line(after) is not none
+  after.prints_that_are(:blotted).is_empty() and planner.plan_keeping_typed(after) is not none
 }
 
 fn choose_word(page: Manuscript, habit: Habit, edit rng: Rng) -> Text {
@@ -133,14 +133,14 @@ fn choose_word(page: Manuscript, habit: Habit, edit rng: Rng) -> Text {
     }
   }
 
-  if planner.finish_line(page)?.first() is some(planned) { return planned.text }
+  if planner.plan_keeping_typed(page)?.first() is some(planned) { return planned.text }
   lexicon.starting_with(page.typed).first_where(word => is_sound(page, word)) else panic("unfair")
 }
 
 // Whether the cat has begun, and the line that's being written has no more prints.
 fn has_passed_the_prints(page: Manuscript) -> Bool {
   is_mid_line = page.typed == "" and column_of(page.quill) > 0
-  is_mid_line and not page.prints.is_empty() and planner.finish_line(page) == some([])
+  is_mid_line and not page.prints.is_empty() and planner.plan_keeping_typed(page) == some([])
 }
 
 // Plays a whole page from its first moment, and thinks again whenever the cat makes a print.

@@ -21,7 +21,7 @@ test "each folio has two commissions, and each has its own message" {
 type Habit = delivers_first | delivers_last | picks_any_word | picks_long_words | ends_lines_early
 
 fn plan_for(page: Manuscript) -> List<grid.Word>? {
-  planner.finish_line(page, delivery.owed(page, line_of(page.quill)))
+  planner.plan_keeping_typed(page, delivery.owed(page, line_of(page.quill)))
 }
 
 // Whether the word would blot nothing and miss nothing, and leave a line that can be finished.

@@ -43,7 +43,7 @@ pub fn plan_from(start: Int, sentence: Str) -> List<Word> {
 
 // Plays one key as a scribe who plans each line ahead would.
 pub fn press_a_good_key(edit page: Manuscript) {
-  plan = planner.finish_line(page) else panic("the cat left a line that can't be saved")
+  plan = planner.plan_keeping_typed(page) else panic("the cat left a line that can't be saved")
   word = plan.first()?.text else "a"
   if page.typed == word { page.ink_word() } else { page.type_letter(word[page.typed.size]) }
 }

@@ -42,6 +42,7 @@ pub fn Mouse.after(page: Manuscript, cheeses: Int, paid_line: Int?) -> Mouse? {
 
 // A hint replaces the word being typed, which may be what the player is stuck on.
 pub fn Mouse.ask(edit self, edit page: Manuscript) -> Answer {
+  spec line = line_of(old page.quill)
   spec is_hint = result is :whispered | :left_out
   claim is_hint or (identical(self, old self) and identical(page, old page))
   claim page.written == old page.written and page.prints == old page.prints
@@ -49,33 +50,33 @@ pub fn Mouse.ask(edit self, edit page: Manuscript) -> Answer {
   claim page.message == old page.message
 
   // A piece of cheese is only taken for a hint, and only once for a line.
-  spec is_paid = old @paid_line == line_of(old page.quill)
+  spec is_paid = old @paid_line == line
   claim @cheeses == old @cheeses - if is_hint and not is_paid { 1 } else { 0 }
   claim if is_hint { page.typed == "" and not @whisper(page).is_empty() }
 
   // An owed word doesn't buy a hint for a line that has no prints ahead.
-  claim if is_hint { not planner.finishes_line(page, "", []) }
+  claim if is_hint { not planner.saves_line(page, line, "", []) }
 
   // It only leaves out an owed word that can't be had without a blot, and then it says so.
-  spec owed = delivery.owed(old page, line_of(old page.quill))
+  spec owed = delivery.owed(old page, line)
   claim if result == :whispered { planner.includes(@whisper(page), owed) }
   claim if result == :left_out {
     every plan: List<Word> {
-      not (planner.finishes_line(page, "", plan) and planner.includes(plan, owed))
+      not (planner.saves_line(page, line, "", plan) and planner.includes(plan, owed))
     }
   }
 
   // Each excuse is true.
   claim if result == :no_cheese { @cheeses == 0 and not is_paid }
-  claim if result == :no_prints { planner.finishes_line(page, "", []) }
+  claim if result == :no_prints { planner.saves_line(page, line, "", []) }
   claim if result == :hopeless {
-    every plan: List<Word> { not planner.finishes_line(page, "", plan) }
+    every plan: List<Word> { not planner.saves_line(page, line, "", plan) }
   }
 
   // To the player, "this line" is the one that shows the word being typed.
   spec shown_line = line_of((old page).draft().start)
-  claim if result == :moved_down { shown_line > line_of(page.quill) }
-  claim if result == :hopeless { shown_line == line_of(page.quill) }
+  claim if result == :moved_down { shown_line > line }
+  claim if result == :hopeless { shown_line == line }
   claim if result == :no_prints {
     every print in page.prints {
       line_of(print.square) != shown_line or page.fate(print) != :waiting
@@ -84,14 +85,12 @@ pub fn Mouse.ask(edit self, edit page: Manuscript) -> Answer {
 
   // Moving down is no excuse while the line that the word has left can still be saved.
   claim if result == :moved_down {
-    planner.finishes_line(page, "", [])
-      or every plan: List<Word> { not planner.finishes_line(page, "", plan) }
+    planner.saves_line(page, line, "", [])
+      or every plan: List<Word> { not planner.saves_line(page, line, "", plan) }
   }
 
   has_moved_down = page.draft().start != page.quill
-  var erased = copy page
-  erased.erase_word()
-  plan = planner.finish_line(erased)
+  plan = planner.plan_ignoring_typed(page, line_of(page.quill))
     else return if has_moved_down { :moved_down } else { :hopeless }
   if plan.is_empty() {
     return if has_moved_down { :moved_down } else { :no_prints }
@@ -103,7 +102,7 @@ pub fn Mouse.ask(edit self, edit page: Manuscript) -> Answer {
     @paid_line = line_of(page.quill)
   }
 
-  page = erased
+  page.erase_word()
   if leaves_out_word(page, @whisper(page)) { :left_out } else { :whispered }
 }
 
@@ -114,30 +113,29 @@ pub fn leaves_out_word(page: Manuscript, hint: [Word]) -> Bool {
 
 // The hint follows the page, so it stays right when the cat adds a print.
 pub fn Mouse.whisper(self, page: Manuscript) -> List<Word> {
-  claim result.is_empty() or planner.finishes_line(page, page.typed, result)
-  claim result.is_empty() or @paid_line == line_of(page.quill)
+  spec line = line_of(page.quill)
+  claim result.is_empty() or planner.saves_line(page, line, page.typed, result)
+  claim result.is_empty() or @paid_line == line
 
   // One that's paid for only goes when no prints are left, or what's typed can't save them.
-  claim if result.is_empty()
-      and @paid_line == line_of(page.quill)
-      and page.draft().start == page.quill {
-    planner.finishes_line(page, page.typed, [])
-      or every plan: List<Word> { not planner.finishes_line(page, page.typed, plan) }
+  claim if result.is_empty() and @paid_line == line and page.draft().start == page.quill {
+    planner.saves_line(page, line, "", [])
+      or every plan: List<Word> { not planner.saves_line(page, line, page.typed, plan) }
   }
 
   // It has the owed word whenever it can, and so it stays until that's done too.
-  spec due = delivery.owed(page, line_of(page.quill))
-  claim if @paid_line == line_of(page.quill) and page.draft().start == page.quill {
+  spec due = delivery.owed(page, line)
+  claim if @paid_line == line and page.draft().start == page.quill {
     planner.includes(result, due) or every plan: List<Word> {
-      not (planner.finishes_line(page, page.typed, plan) and planner.includes(plan, due))
+      not (planner.saves_line(page, line, page.typed, plan) and planner.includes(plan, due))
     }
   }
 
-  line = line_of(page.quill)
-  if @paid_line != line { return [] }
-  if delivery.owed(page, line) is some(owed) and planner.finish_line(page, owed) is some(plan) {
+  if @paid_line != line_of(page.quill) { return [] }
+  if delivery.owed(page, line_of(page.quill)) is some(owed)
+      and planner.plan_keeping_typed(page, owed) is some(plan) {
     return plan
   }
 
-  planner.finish_line(page) else []
+  planner.plan_keeping_typed(page) else []
 }

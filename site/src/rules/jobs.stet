@@ -41,9 +41,10 @@ pub fn Job.reword(self, edit page: Manuscript, line: Int, typed: Str) {
 
   claim if succeeds
       and has_waiting
-      and (any plan: List<Word> { planner.saves_line(old page, line, plan) }) {
+      and (any plan: List<Word> { planner.saves_line(old page, line, "", plan) }) {
     any plan: List<Word> {
-      planner.saves_line(page, line, plan) and planner.includes(plan, delivery.word_for(page, line))
+      planner.saves_line(page, line, "", plan)
+        and planner.includes(plan, delivery.word_for(page, line))
     }
   }
 

@@ -49,21 +49,10 @@ pub spec fn includes(plan: [Word], owed: Text?) -> Bool {
   owed is none or any word in plan { word.text == owed }
 }
 
-// With nothing typed, the player could write this plan on the quill's line or a later one, and it
-// would absorb every print that's waiting there.
-pub spec fn saves_line(page: Manuscript, line: Int, plan: [Word]) -> Bool {
-  is_writable(plan, line, max(page.quill, line * columns), "") and every print in page.prints {
-    print.square < page.quill
-      or line_of(print.square) != line
-      or puts_letter(plan, print.square, print.letter)
-  }
-}
-
-// With these letters typed, the player could write this plan, and it would absorb every print
-// that's waiting on the quill's line.
-pub spec fn finishes_line(page: Manuscript, typed: Str, plan: [Word]) -> Bool {
-  line = line_of(page.quill)
-  is_writable(plan, line, page.quill, typed) and every print in page.prints {
+// The player could write this plan on the quill's line or a later one, carrying on from `typed`,
+// and it would absorb every print that's waiting there.
+pub spec fn saves_line(page: Manuscript, line: Int, typed: Str, plan: [Word]) -> Bool {
+  is_writable(plan, line, max(page.quill, line * columns), typed) and every print in page.prints {
     print.square < page.quill
       or line_of(print.square) != line
       or puts_letter(plan, print.square, print.letter)
@@ -140,34 +129,41 @@ pub fn find_plan(page: Manuscript, line: Int, prints: [Print], owed: Text? = non
   search.words_from(column_of(begun.start), begun.text, owed)
 }
 
-// Finds words for the rest of the line that's being written.
-pub fn finish_line(page: Manuscript, owed: Text? = none) -> List<Word>? {
+// Finds words that save the quill's line, where the first of them finishes the word being typed.
+pub fn plan_keeping_typed(page: Manuscript, owed: Text? = none) -> List<Word>? {
   proved require if owed is some(text) { lexicon.is_listed(text) }
+  spec line = line_of(page.quill)
   claim if result is some(plan) {
-    finishes_line(page, page.typed, plan) and includes(plan, owed)
+    saves_line(page, line, page.typed, plan) and includes(plan, owed)
   }
 
-  claim if result is some(plan) and owed is none and finishes_line(page, page.typed, []) {
+  claim if result is some(plan) and owed is none and saves_line(page, line, "", []) {
     plan.is_empty()
   }
 
   claim if result is none and page.draft().start == page.quill {
     every plan: List<Word> {
-      not (finishes_line(page, page.typed, plan) and includes(plan, owed))
+      not (saves_line(page, line, page.typed, plan) and includes(plan, owed))
     }
   }
 
   find_plan(page, line_of(page.quill), page.prints_that_are(:waiting), owed)
 }
 
-// Finds words for the quill's line or a later one, as if the word being typed were taken back.
-pub fn save_line(page: Manuscript, line: Int, owed: Text? = none) -> List<Word>? {
-  proved require line_of(page.quill) <= line < lines
+// Finds words that save the quill's line or a later one, as if the word being typed were taken
+// back.
+pub fn plan_ignoring_typed(page: Manuscript, line: Int, owed: Text? = none) -> List<Word>? {
+  proved require line_of(page.quill) <= line <= lines
   proved require if owed is some(text) { lexicon.is_listed(text) }
-  claim if result is some(plan) { saves_line(page, line, plan) and includes(plan, owed) }
-  claim if result is some(plan) and owed is none and saves_line(page, line, []) { plan.is_empty() }
+  claim if result is some(plan) { saves_line(page, line, "", plan) and includes(plan, owed) }
+  claim if result is some(plan) and owed is none and saves_line(page, line, "", []) {
+    plan.is_empty()
+  }
+
   claim if result is none {
-    every plan: List<Word> { not (saves_line(page, line, plan) and includes(plan, owed)) }
+    every plan: List<Word> {
+      not (saves_line(page, line, "", plan) and includes(plan, owed))
+    }
   }
 
   var erased = copy page

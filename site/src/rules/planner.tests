@@ -95,5 +95,5 @@ test "a plan for the next line begins with a word that has to move down" {
 }
 
 test "there's no plan for a line that the word being typed has left" {
-  expect finish_line(page_after("the cat is a queens")) is none
+  expect plan_keeping_typed(page_after("the cat is a queens")) is none
 }

@@ -16,9 +16,9 @@ pub table Objection | remark: Str {
 // Some prints are waiting on the line and can all be saved, but not along with the word.
 pub spec fn is_barred(page: Manuscript, line: Int, word: Text) -> Bool {
   (any print in page.prints { line_of(print.square) == line and print.square >= page.quill })
-    and (any plan: List<Word> { planner.saves_line(page, line, plan) })
+    and (any plan: List<Word> { planner.saves_line(page, line, "", plan) })
     and every plan: List<Word> {
-      not (planner.saves_line(page, line, plan) and planner.includes(plan, word))
+      not (planner.saves_line(page, line, "", plan) and planner.includes(plan, word))
     }
 }
 
@@ -47,8 +47,8 @@ fn would_force_a_blot(page: Manuscript, line: Int, word: Str) -> Bool {
   proved require lexicon.is_listed(word) and line_of(page.quill) <= line < lines
   claim result == is_barred(page, line, word)
 
-  plan = planner.save_line(page, line) else return false
-  not plan.is_empty() and planner.save_line(page, line, word) is none
+  plan = planner.plan_ignoring_typed(page, line) else return false
+  not plan.is_empty() and planner.plan_ignoring_typed(page, line, word) is none
 }
 
 // So on a line that has no prints, or only those that the quill has passed, any word will do.

@@ -211,7 +211,7 @@ test "among prints, a word that would spoil the line is refused, and the hint fo
   type_keys(tab, "the ?")
   before = desk_of(tab)
   choose(tab, "happy")
-  for (typed, objection) in [("the", Objection.already_inked), ("birthday", Objection.spoiled)] {
+  for (typed, objection) in [("the", Objection.already_inked), ("birthday", Objection.barred)] {
     offer(tab, typed)
     expect text_of(tab, "#objection") == objection.remark and desk_of(tab) == before
   }
@@ -247,7 +247,7 @@ test "a waiting print bars a word that it can't be saved with, and not another" 
   tab = open_greeting_among([print_at('n', 1, 13)])
   type_keys(tab, "the cat ")
   change(tab, "happy", "birthday")
-  expect text_of(tab, "#objection") == Objection.spoiled.remark
+  expect text_of(tab, "#objection") == Objection.barred.remark
   offer(tab, "never")
   expect message_of(tab) == "never birthday my dear old furry friend"
 }

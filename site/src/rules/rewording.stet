@@ -10,7 +10,7 @@ pub table Objection | remark: Str {
   not_own           | "Only a message of your own can be changed."
   not_owed          | "Only a word that’s still owed can be changed."
   already_inked     | "That word is already inked on this line, so it’s too late to owe it."
-  spoiled           | "The prints on this line leave no way to write that word without a blot."
+  barred            | "The prints on this line leave no way to write that word without a blot."
 }
 
 // Some prints are waiting on the line and can all be saved, but not along with the word.
@@ -30,7 +30,7 @@ pub fn objection(page: Manuscript, line: Int, word: Str) -> Objection? {
     } else if delivery.is_inked_on(page, line, word) {
       some(Objection.already_inked)
     } else if is_barred(page, line, word) {
-      some(Objection.spoiled)
+      some(Objection.barred)
     } else {
       none
     }
@@ -40,10 +40,11 @@ pub fn objection(page: Manuscript, line: Int, word: Str) -> Objection? {
     return :already_inked
   }
 
-  if would_force_a_blot(page, line, word) { :spoiled } else { none }
+  if is_barred_by_search(page, line, word) { :barred } else { none }
 }
 
-fn would_force_a_blot(page: Manuscript, line: Int, word: Str) -> Bool {
+// `is_barred` speaks of every plan, so it can't be run. This gives the same answer.
+fn is_barred_by_search(page: Manuscript, line: Int, word: Str) -> Bool {
   proved require lexicon.is_listed(word) and line_of(page.quill) <= line < lines
   claim result == is_barred(page, line, word)
 

@@ -58,9 +58,9 @@ fn change_among_prints(keys: Str, line: Int, word: Str) -> Text {
 
 test change_among_prints {
   "", 5, "good"                         => "happy birthday my dear good furry friend"
-  "", 5, "birthday"                     => "spoiled"
+  "", 5, "birthday"                     => "barred"
   "", 1, "merry"                        => "merry birthday my dear old furry friend"
-  "the cat ", 1, "merry"                => "spoiled"
+  "the cat ", 1, "merry"                => "barred"
   "the cat ", 1, "apple"                => "apple birthday my dear old furry friend"
   // What's typed can be taken back.
   "zzz", 1, "merry"                     => "merry birthday my dear old furry friend"
@@ -72,7 +72,7 @@ test change_among_prints {
   "a/a/a/a/the cat hat ", 5, "birthday" => "happy birthday my dear birthday furry friend"
   // The H is a blot. The A is waiting, and can be saved along with one word but not the other.
   "a/a/a/a/the cats ", 5, "kitten"      => "happy birthday my dear kitten furry friend"
-  "a/a/a/a/the cats ", 5, "birthday"    => "spoiled"
+  "a/a/a/a/the cats ", 5, "birthday"    => "barred"
 }
 
 // Whether listed words could carry on from the writing, and finish this line with its word.

@@ -10,7 +10,6 @@ import ./hints { Mouse }
 import ./jobs { Job }
 import ./manuscript { Manuscript }
 import ./message { Message }
-import ./mischief
 import ./rewording
 
 // A desk as it's stored. `is_own` says that the message was typed by the player.
@@ -60,7 +59,7 @@ fn job_for(folio: Folio, message: Message?, is_own: Bool) -> Job {
   if found is some(offer) { :offered(offer) } else { :own(folio) }
 }
 
-// Gives none if the rules don't allow such a page.
+// Gives none if the rules don't allow such a page. Each step below is one reason for that.
 pub fn restore(kept: Kept) -> Desk? {
   claim if result is some(desk) {
     keep(desk) == Kept { ..kept, is_own: desk.job is :own(_) } and desk.mouse.cheeses <= 3
@@ -74,47 +73,70 @@ pub fn restore(kept: Kept) -> Desk? {
     }
   }
 
+  if not has_only_its_cats_letters(kept) { return none }
+  message = message_in(kept) catch _ { return none }
+
   // The prints can all go on first. The words that were before one on its line, followed by the
   // plan that made it fair, are a plan for that line of a blank page.
-  var page = Manuscript()
-  for print in kept.prints {
-    if not kept.folio.letters.bytes.has(print.letter) { return none }
-    step = try mischief.step_for(page, print)
-    if not page.stamp(print, step.plan) { return none }
-  }
-
-  if kept.message is some(words) {
-    page = manuscript.with_message(page, Message(words) catch _ { return none })
-  }
-
-  // That plan had the line's word too, unless the word has been changed since.
-  var unexplained = List.filled_by(lines, line => line).filter(line => bars_its_word(page, line))
-  write_out(edit page, kept, edit unexplained) catch _ { return none }
-  if not unexplained.is_empty() { return none }
+  unwritten = try Manuscript.printed(kept.prints, message)
+  page = written_out(unwritten, kept) catch _ { return none }
+  if not could_have_its_message(unwritten, kept) { return none }
   mouse = try Mouse.after(page, kept.cheeses, kept.paid_line)
-  desk = Desk { job: job_for(kept.folio, page.message, kept.is_own), page, mouse }
-  if keep(desk) == Kept { ..kept, is_own: desk.job is :own(_) } { desk } else { none }
+  desk = Desk { job: job_for(kept.folio, message, kept.is_own), page, mouse }
+  if is_as_it_was_kept(desk, kept) { desk } else { none }
 }
 
-// Whether the line couldn't be given its word now, if it had another.
-fn bars_its_word(page: Manuscript, line: Int) -> Bool {
-  word = delivery.word_for(page, line) else return false
-  rewording.objection(page, line, word) is not none
+fn has_only_its_cats_letters(kept: Kept) -> Bool {
+  kept.prints.all(print => kept.folio.letters.bytes.has(print.letter))
 }
 
-// A line is explained if the quill stops on it where the player could have changed to its word.
-fn write_out(edit page: Manuscript, kept: Kept, edit unexplained: List<Int>) {
-  for word in kept.written {
-    if word.start > page.quill { page.break_line() }
-    page.retype(word.text)
-    page.ink_word()
-    if kept.is_own {
-      unexplained.retain(line => line != line_of(page.quill) or bars_its_word(page, line))
-    }
+// Fails unless there's no message, or it's seven listed words.
+fn message_in(kept: Kept) -> Message? { kept.message.map(words => Message(words)) }
+
+// Inks the kept words, moves the quill on and types the unfinished word, as a player would have.
+// Fails where the page would have refused the player.
+fn written_out(take page: Manuscript, kept: Kept) -> Manuscript {
+  for word in kept.written { ink(edit page, word) }
+  if kept.quill > page.quill { page.break_line() }
+  for byte in kept.typed.bytes { page.type_letter(Letter.of(byte) else break) }
+  page
+}
+
+fn ink(edit page: Manuscript, word: Word) {
+  if word.start > page.quill { page.break_line() }
+  page.retype(word.text)
+  page.ink_word()
+}
+
+// The cat's prints never bar a line's word. So if they do, it must be a word of the player's own,
+// which was put in once the writing had lifted the bar.
+fn could_have_its_message(unwritten: Manuscript, kept: Kept) -> Bool {
+  for line in 0..lines {
+    word = delivery.owed(unwritten, line) else continue
+    if not rewording.is_barred_by_search(unwritten, line, word) { continue }
+    if not (kept.is_own and lifts_bar(kept.written, unwritten, line)) { return false }
   }
 
-  if kept.quill > page.quill { page.break_line() }
-  for byte in kept.typed.bytes { page.type_letter(Letter.of(byte) else return) }
+  true
+}
+
+// Whether the quill stops on this line at a place where its word is still owed, and isn't barred.
+fn lifts_bar(written: [Word], unwritten: Manuscript, line: Int) -> Bool {
+  var page = copy unwritten
+  for inked in written {
+    ink(edit page, inked) catch _ { return false }
+    if line_of(page.quill) != line { continue }
+    word = delivery.owed(page, line) else return false
+    if not rewording.is_barred_by_search(page, line, word) { return true }
+  }
+
+  false
+}
+
+// Writing out puts each word, and the quill, where the rules say. This finds any that were stored
+// somewhere else, and any letter that no key types. Whose message it is has been left to `job_for`.
+fn is_as_it_was_kept(desk: Desk, kept: Kept) -> Bool {
+  Kept { ..keep(desk), is_own: kept.is_own } == kept
 }
 
 // Whatever comes back is the same folio, message, page and mouse, and so has the same score and

@@ -6,6 +6,7 @@ import ./grid {
 }
 import ./lexicon
 import ./message { Message }
+import ./mischief
 import ./rewording
 
 // Why the quill wouldn't do as it was asked.
@@ -102,13 +103,22 @@ pub fn Manuscript.new(message: Message? = none) -> Manuscript {
   Manuscript { message }
 }
 
-// Puts a message to a page that only has prints. They may not suit it, so this is just for
-// `keeping.restore`, which goes on to check that.
-pub fn with_message(printed: Manuscript, message: Message) -> Manuscript {
-  proved require printed.written.is_empty() and printed.message is none
-  claim identical(result, Manuscript { ..printed, message })
+// An unwritten page with these prints on it, or none if one of them wouldn't be fair on a plain
+// folio. They aren't held to the message, since a line's word may have changed after they landed.
+pub fn Manuscript.printed(prints: [Print], message: Message?) -> Manuscript? {
+  claim if result is some(page) {
+    identical(page, Manuscript { prints: page.prints, message }) and page.prints == prints
+  }
 
-  Manuscript { ..printed, message }
+  var page = Manuscript()
+  for done, print in prints {
+    invariant identical(page, Manuscript { prints: page.prints }) and page.prints == prints[..done]
+
+    step = try mischief.step_for(page, print)
+    if not page.stamp(print, step.plan) { return none }
+  }
+
+  Manuscript { ..page, message }
 }
 
 pub fn Manuscript.is_full(self) -> Bool { @quill == squares }

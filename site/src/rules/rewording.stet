@@ -44,7 +44,7 @@ pub fn objection(page: Manuscript, line: Int, word: Str) -> Objection? {
 }
 
 // `is_barred` speaks of every plan, so it can't be run. This gives the same answer.
-fn is_barred_by_search(page: Manuscript, line: Int, word: Str) -> Bool {
+pub fn is_barred_by_search(page: Manuscript, line: Int, word: Str) -> Bool {
   proved require lexicon.is_listed(word) and line_of(page.quill) <= line < lines
   claim result == is_barred(page, line, word)
 

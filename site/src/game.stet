@@ -26,7 +26,7 @@ var reaction: Text? = none
 pub var time = 0.0
 
 // When the print in each square was stamped, gilded or blotted.
-var changed_at = Map<Int, F64>()
+var marked_at = Map<Int, F64>()
 
 pub live folio = @job.folio()
 pub live tally = score.tally(@page)
@@ -45,7 +45,7 @@ pub fn resume(desk: Desk) {
   @page = desk.page
   @cat = new_cat(desk.job.folio(), desk.page)
   @mouse = desk.mouse
-  @changed_at = Map()
+  @marked_at = Map()
   @reaction = none
 
   // A crash can take the record of a finished page, and leave the page.
@@ -64,12 +64,12 @@ pub fn open(fresh: Desk) {
 }
 
 // A print that came back with a kept page has long been dry.
-pub fn age_of(print: Print) -> F64 { @time - (@changed_at.get(print.square) else -60.0) }
+pub fn age_of(print: Print) -> F64 { @time - (@marked_at.get(print.square) else -60.0) }
 
 pub fn advance(seconds: F64) {
   @time += seconds
   print = @cat.advance(edit @page, seconds) else return
-  @changed_at[print.square] = @time
+  @marked_at[print.square] = @time
   drawer.put_print(on_desk())
   sound.thump()
 }
@@ -112,7 +112,7 @@ pub fn reword(line: Int, typed: Str) {
 // The quill has moved on, past these prints.
 fn settle(passed: [Print]) {
   @reaction = remarks.for_passing(@page, passed)
-  for print in passed { @changed_at[print.square] = @time }
+  for print in passed { @marked_at[print.square] = @time }
   sound_fates(passed)
   if @page.is_full() { records.enter(@job, @tally) }
 }

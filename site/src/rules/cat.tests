@@ -1,11 +1,12 @@
 import ./counting
+import ./desks { Desk }
 import ./helpers { careless_move, commission_after, page_after, press, press_a_good_key }
 import ./hints { Mouse }
-import ./lexicon
 import ./moves
 import ./planner
 import ./remarks
 import ./score
+import ./scribes { Habit, play_carefully }
 import ./suggestions
 
 fn wait(edit cat: Cat, edit page: Manuscript, seconds: Int) {
@@ -112,88 +113,25 @@ test "at one good key a second, the cat makes enough prints for three stars" {
   for folio in Folio.all { expect play_steadily(folio, seed).stars(folio.goal) == 3 }
 }
 
-// What a scribe who plans each line does with the room that the prints leave.
-type Habit = takes_the_first_plan | picks_any_word | picks_long_words | ends_lines_early
-
-// Whether the word would blot nothing, and leave a line that can be saved.
-fn is_sound(page: Manuscript, word: Str) -> Bool {
-  var after = copy page
-  after.retype(word) catch _ { return false }
-  after.ink_word()
-  after.prints_that_are(:blotted).is_empty() and planner.plan_keeping_typed(after) is not none
-}
-
-fn choose_word(page: Manuscript, habit: Habit, edit rng: Rng) -> Text {
-  if habit != :takes_the_first_plan {
-    shortest = if habit == :picks_long_words { 7 } else { 1 }
-    endings = lexicon.starting_with(page.typed).filter(word => word.size >= shortest)
-    for _ in 0..min(endings.size, 20) {
-      word = endings[rng.below(endings.size)]
-      if grid.place(word, page.quill).start == page.quill and is_sound(page, word) { return word }
-    }
-  }
-
-  if planner.plan_keeping_typed(page)?.first() is some(planned) { return planned.text }
-  lexicon.starting_with(page.typed).first_where(word => is_sound(page, word)) else panic("unfair")
-}
-
-// Whether the cat has begun, and the line that's being written has no more prints.
-fn has_passed_the_prints(page: Manuscript) -> Bool {
-  is_mid_line = page.typed == "" and column_of(page.quill) > 0
-  is_mid_line and not page.prints.is_empty() and planner.plan_keeping_typed(page) == some([])
-}
-
-// Plays a whole page from its first moment, and thinks again whenever the cat makes a print.
-fn play_briskly(
-  folio: Folio,
-  seed: Int,
-  keys_a_second: Int,
-  frames_a_second: Int,
-  habit: Habit = :takes_the_first_plan,
-) -> score.Tally {
-  var cat = Cat(folio, seed), page = Manuscript(), rng = random.new(seed)
-  var frames = 0, keys = 0, word = ""
-  while not page.is_full() {
-    if keys * frames_a_second > frames * keys_a_second {
-      if cat.advance(edit page, 1.0 / F64(frames_a_second)) is not none { word = "" }
-      frames += 1
-      continue
-    }
-
-    if word == "" { word = choose_word(page, habit, edit rng) }
-    if habit == :ends_lines_early and has_passed_the_prints(page) {
-      page.break_line()
-      word = ""
-    } else if page.typed == word {
-      page.ink_word()
-      cat.notice_word()
-      word = ""
-    } else {
-      page.type_letter(word[page.typed.size])
-    }
-
-    cat.notice_writing(page)
-    keys += 1
-  }
-
-  score.tally(page)
-}
-
 test "at eight good keys a second, Vespers and Matins still earn three stars" {
   set_time_limit(120s)
   seed = each(0..50)
   for (folio, goal) in [(Folio.vespers, 20), (Folio.matins, 28)] {
-    tally = play_briskly(folio, seed, 8, 60)
+    tally = play_carefully(Desk.plain(folio), seed, 8, 60, :takes_the_first_plan)
     expect tally.gilded >= goal and tally.blots == 0 and tally.stars(folio.goal) == 3
   }
 }
 
 test "at up to eight keys a second, a scribe who plans each line earns three stars on every folio" {
   set_time_limit(120s)
-  (keys_a_second, habit, frames_a_second) = (each(1..=8), each(Habit.all), each(20, 60))
-  seed = 100 * keys_a_second + 10 * Int(habit) + frames_a_second
+  habits: List<Habit> = [
+    :takes_the_first_plan, :picks_any_word, :picks_long_words, :picks_and_ends_early,
+  ]
+  (keys_a_second, which, frames_a_second) = (each(1..=8), each(0..habits.size), each(20, 60))
+  seed = 100 * keys_a_second + 10 * which + frames_a_second
   for folio in Folio.all {
-    expect play_briskly(folio, seed, keys_a_second, frames_a_second, habit).stars(folio.goal) == 3
+    tally = play_carefully(Desk.plain(folio), seed, keys_a_second, frames_a_second, habits[which])
+    expect tally.stars(folio.goal) == 3
   }
 }
 

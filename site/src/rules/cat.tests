@@ -1,12 +1,9 @@
 import ./counting
 import ./desks { Desk }
-import ./helpers { careless_move, commission_after, page_after, press, press_a_good_key }
-import ./hints { Mouse }
-import ./moves
-import ./planner
+import ./helpers { commission_after, page_after, press, press_a_good_key }
 import ./remarks
 import ./score
-import ./scribes { Habit, play_carefully }
+import ./scribes { Careless, Habit, play_carefully }
 import ./suggestions
 
 fn wait(edit cat: Cat, edit page: Manuscript, seconds: Int) {
@@ -194,47 +191,38 @@ test "a careless scribe is only given prints that can be saved, and nothing pani
   seed: u16,
 ) {
   set_time_limit(120s)
-  var cat = Cat(folio, seed), page = Manuscript(), mouse = Mouse(), rng = random.new(seed)
-  while not page.is_full() {
-    for _ in 0..rng.below(6) {
-      print = cat.advance(edit page, 0.25) else continue
-      line = line_of(print.square)
-      expect planner.find_plan(page, line, page.prints_that_are(:waiting)) is not none
-      expect page.prints_that_are(:blotted).all(blot => line_of(blot.square) != line)
-    }
-
-    _ = moves.apply(careless_move(page, edit rng), edit page, edit mouse) catch _ {}
-    cat.notice_writing(page)
+  var scribe = Careless { cat: Cat(folio, seed), rng: random.new(seed) }
+  while not scribe.page.is_full() {
+    _ = scribe.take_turn()
 
     // The page works these out after every move.
+    page = scribe.page
     _ = (
       suggestions.shelves(page),
       counting.counts(page),
       remarks.advice(page),
-      mouse.whisper(page),
+      scribe.mouse.whisper(page),
     )
   }
 
-  tally = score.tally(page)
-  expect tally.gilded + tally.blots == page.prints.size
+  tally = score.tally(scribe.page)
+  expect tally.gilded + tally.blots == scribe.page.prints.size
 }
 
 // Gives the number of prints and the points, and a checksum of every print, hint and remark.
 fn careless_page(folio: Folio) -> (Int, Int, Int) {
-  var cat = Cat(folio, 7), page = Manuscript(), mouse = Mouse(), rng = random.new(7), seen = ""
-  while not page.is_full() {
-    for _ in 0..rng.below(6) { _ = cat.advance(edit page, 0.25) }
-    move = if rng.below(20) == 0 { moves.Move.ask_mouse } else { careless_move(page, edit rng) }
-    answer = moves.apply(move, edit page, edit mouse) catch _ { none }
-    cat.notice_writing(page)
+  var scribe = Careless { cat: Cat(folio, 7), rng: random.new(7), asks_often: true }, seen = ""
+  while not scribe.page.is_full() {
+    answer = scribe.take_turn()
+    page = scribe.page
     seen.add(page.prints.map(print => "{print.name()}{print.square}").join(""))
-    seen.add(mouse.whisper(page).map(word => word.text).join(" "))
+    seen.add(scribe.mouse.whisper(page).map(word => word.text).join(" "))
     seen.add("{answer?.remark else remarks.advice(page)}")
   }
 
   var checksum = 0
   for byte in seen.bytes { checksum = (checksum * 31 + byte) % 1_000_003 }
-  (page.prints.size, score.tally(page).points, checksum)
+  (scribe.page.prints.size, score.tally(scribe.page).points, checksum)
 }
 
 // These were recorded before there were commissions.

@@ -1,9 +1,6 @@
-import random { Rng }
 import ./grid { Word }
-import ./lexicon
 import ./manuscript { Manuscript }
 import ./message { Message }
-import ./moves { Move }
 import ./planner
 
 // Presses each key in turn, where "/" stands for Enter and "<" for Backspace.
@@ -46,13 +43,4 @@ pub fn press_a_good_key(edit page: Manuscript) {
   plan = planner.plan_keeping_typed(page) else panic("the cat left a line that can't be saved")
   word = plan.first()?.text else "a"
   if page.typed == word { page.ink_word() } else { page.type_letter(word[page.typed.size]) }
-}
-
-// Mostly carries on with some listed word, wherever that leads, and sometimes slips.
-pub fn careless_move(page: Manuscript, edit rng: Rng) -> Move {
-  slips: List<Move> = [:erase_letter, :erase_word, :line_break, :space, :ask_mouse, :letter('q')]
-  endings = lexicon.starting_with(page.typed)
-  if endings.is_empty() or rng.below(10) == 0 { return slips[rng.below(slips.size)] }
-  word = endings[rng.below(endings.size)]
-  if word == page.typed { :space } else { :letter(word[page.typed.size]) }
 }

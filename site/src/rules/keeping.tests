@@ -1,8 +1,7 @@
 import random
 import ./cat { Cat }
-import ./delivery
-import ./helpers { careless_move, commission_after, plan_from, press }
-import ./moves
+import ./helpers { commission_after, plan_from, press }
+import ./scribes { Careless }
 
 test "each job is known again by its folio, its message and whose that is" {
   offer = each(Commission.all)
@@ -26,22 +25,17 @@ test "a page with no message is a plain folio, even if it's marked as one's own"
 }
 
 fn play_and_come_back(fresh: Desk, seed: Int) {
-  var tabby = Cat(fresh.job.folio(), seed)
-  var page = fresh.page
-  var mouse = Mouse()
-  var rng = random.new(seed)
-  while not page.is_full() {
-    for _ in 0..rng.below(6) { _ = tabby.advance(edit page, 0.25) }
-    _ = moves.apply(careless_move(page, edit rng), edit page, edit mouse) catch _ {}
+  var scribe = Careless {
+    cat: Cat(fresh.job.folio(), seed),
+    rng: random.new(seed),
+    page: fresh.page,
+    delivers_often: true,
+  }
 
-    // Chance alone would hardly ever deliver a word.
-    if delivery.owed(page, page.quill / 18) is some(owed) and rng.below(10) == 0 {
-      _ = moves.apply(:whole_word(owed), edit page, edit mouse) catch _ {}
-    }
-
-    tabby.notice_writing(page)
-    if rng.below(10) > 0 and not page.is_full() { continue }
-    desk = Desk { job: fresh.job, page, mouse }
+  while not scribe.page.is_full() {
+    _ = scribe.take_turn()
+    if scribe.rng.below(10) > 0 and not scribe.page.is_full() { continue }
+    desk = Desk { job: fresh.job, page: scribe.page, mouse: scribe.mouse }
     expect restore(json.decode<Kept>(json.encode(keep(desk)))) == desk
   }
 }

@@ -4,11 +4,10 @@ import ./cat { Cat }
 import ./desks { Desk }
 import ./folios { Folio }
 import ./grid { Print }
-import ./helpers { careless_move, commission_after, plan_from, press }
-import ./hints { Mouse }
+import ./helpers { commission_after, plan_from, press }
 import ./keeping { Kept }
-import ./moves
 import ./score
+import ./scribes { Careless }
 
 const greeting = "happy birthday my dear old furry friend"
 
@@ -86,12 +85,17 @@ fn can_be_finished(page: Manuscript, line: Int) -> Bool {
 test "however words are changed in play, the rest stays, and the page comes back" {
   set_time_limit(180s)
   (folio, seed) = (each(Folio.all), each(0..4))
-  var tabby = Cat(folio, seed), page = commission_after("", greeting), mouse = Mouse()
-  var rng = random.new(10 * Int(folio) + seed), changes = 0
-  while not page.is_full() {
-    for _ in 0..rng.below(6) { _ = tabby.advance(edit page, 0.25) }
-    _ = moves.apply(careless_move(page, edit rng), edit page, edit mouse) catch _ {}
-    tabby.notice_writing(page)
+  var scribe = Careless {
+    cat: Cat(folio, seed),
+    rng: random.new(10 * Int(folio) + seed),
+    page: commission_after("", greeting),
+  }
+
+  var changes = 0
+  while not scribe.page.is_full() {
+    _ = scribe.take_turn()
+    edit page = scribe.page
+    edit rng = scribe.rng
     if rng.below(3) > 0 { continue }
     line = line_of(page.quill) + rng.below(2)
     words = if rng.below(4) == 0 { page.written.map(word => word.text) } else { lexicon.words }
@@ -103,13 +107,13 @@ test "however words are changed in play, the rest stays, and the page comes back
     }
 
     changes += 1
-    tabby.notice_writing(page)
+    scribe.cat.notice_writing(page)
     expect score.tally(page) == score.tally(before) and delivery.owed(page, line) == word
     if page.prints_that_are(:waiting).any(print => line_of(print.square) == line) {
       expect can_be_finished(page, line) or not can_be_finished(before, line)
     }
 
-    desk = Desk { job: :own(folio), page, mouse }
+    desk = Desk { job: :own(folio), page, mouse: scribe.mouse }
     expect keeping.restore(json.decode<Kept>(json.encode(keeping.keep(desk)))) == desk
   }
 

@@ -3,9 +3,11 @@ import random { Rng }
 import ./cat { Cat }
 import ./delivery
 import ./desks { Desk }
-import ./grid { Word, column_of, line_of, place }
+import ./grid { Print, Word, column_of, line_of, place }
+import ./hints { Answer, Mouse }
 import ./lexicon
 import ./manuscript { Manuscript }
+import ./moves { Move }
 import ./planner
 import ./score { Tally }
 
@@ -88,4 +90,51 @@ pub fn play_carefully(
   }
 
   score.tally(page)
+}
+
+// A scribe who pays no heed to the prints.
+pub data Careless {
+  cat: Cat,
+  rng: Rng,
+  page: Manuscript = Manuscript(),
+  mouse: Mouse = Mouse(),
+  // Chance alone would seldom ask the mouse, and would hardly ever deliver a word.
+  asks_often: Bool = false,
+  delivers_often: Bool = false,
+}
+
+// Gives the cat a moment, checks any print that it makes, and then makes a move. Returns what the
+// mouse said, if it was asked.
+pub fn Careless.take_turn(edit self) -> Answer? {
+  for _ in 0..@rng.below(6) {
+    if @cat.advance(edit @page, 0.25) is some(print) { expect_it_can_be_saved(@page, print) }
+  }
+
+  is_asking = @asks_often and @rng.below(20) == 0
+  answer = @attempt(if is_asking { :ask_mouse } else { careless_move(@page, edit @rng) })
+  if @delivers_often and delivery.owed(@page, line_of(@page.quill)) is some(owed) and @rng.below(10) == 0 {
+    _ = @attempt(:whole_word(owed))
+  }
+
+  @cat.notice_writing(@page)
+  answer
+}
+
+fn Careless.attempt(edit self, move: Move) -> Answer? {
+  moves.apply(move, edit @page, edit @mouse) catch _ { none }
+}
+
+fn expect_it_can_be_saved(page: Manuscript, print: Print) {
+  line = line_of(print.square)
+  expect planner.find_plan(page, line, page.prints_that_are(:waiting)) is not none
+  expect page.prints_that_are(:blotted).all(blot => line_of(blot.square) != line)
+}
+
+// Mostly carries on with some listed word, wherever that leads, and sometimes slips.
+fn careless_move(page: Manuscript, edit rng: Rng) -> Move {
+  slips: List<Move> = [:erase_letter, :erase_word, :line_break, :space, :ask_mouse, :letter('q')]
+  endings = lexicon.starting_with(page.typed)
+  if endings.is_empty() or rng.below(10) == 0 { return slips[rng.below(slips.size)] }
+  word = endings[rng.below(endings.size)]
+  if word == page.typed { :space } else { :letter(word[page.typed.size]) }
 }

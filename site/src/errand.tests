@@ -1,12 +1,11 @@
 import test_tabs { BrowserTab, css, wait }
 import ./player {
   begin_own, change, choose, desk_of, first_message, greeting, message_of, offer, open_commission,
-  open_game, points_of, text_of, type_keys, waiting_prints,
+  open_game, play_perfectly, points_of, text_of, type_keys, waiting_prints,
 }
 import ./reader { Reader }
 import ./rules/grid { Print }
-import ./rules/helpers { commission_after, press }
-import ./rules/planner
+import ./rules/helpers { commission_after }
 import ./stored { come_back_to, has_stored_results, page_with, print_at }
 
 with test_tabs
@@ -23,7 +22,7 @@ test "the message marks each word as owed, delivered or missed, and the points f
     ("a/a/a/cats ", 58, "cat owed"),
   ] {
     type_keys(tab, keys)
-    expect text_of(tab, ".ledger div:first-child dd") == "{points}"
+    expect points_of(tab) == "{points}"
     expect text_of(tab, ".errand .is-current") == current
   }
 
@@ -158,17 +157,7 @@ test "a changed message comes back, earns three stars, and is the one that's wri
   tab.reload()
   expect desk_of(tab) == before and message_of(tab) == changed
 
-  var mirror = commission_after("happy ", changed)
-  while not mirror.is_full() {
-    wait(4s)
-    line = line_of(mirror.quill)
-    plan = planner.find_plan(mirror, line, waiting_prints(tab), delivery.owed(mirror, line))
-      else panic("an unfair line")
-    keys = "{plan.first()?.text else "a"} "
-    type_keys(tab, keys)
-    press(edit mirror, keys)
-  }
-
+  play_perfectly(tab, commission_after("happy ", changed))
   expect text_of(tab, ".colophon .rating") == "★★★"
   expect not has_stored_results(tab)
   tab.click("Write it again")

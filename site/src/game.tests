@@ -1,7 +1,6 @@
 import test_tabs { css, wait }
-import ./player { open_game, open_with_prints, text_of, type_keys, waiting_prints }
+import ./player { good_word, open_game, open_with_prints, text_of, type_keys }
 import ./rules/helpers { press }
-import ./rules/planner
 
 with test_tabs
 
@@ -85,8 +84,7 @@ test "Matins earns three stars at eight keys a second" {
   tab.click("Matins")
   var mirror = Manuscript()
   while not mirror.is_full() {
-    plan = planner.find_plan(mirror, mirror.quill / 18, waiting_prints(tab)) else panic("unfair")
-    word = plan.first()?.text else "a"
+    word = good_word(tab, mirror)
     key = if mirror.typed == word { " " } else { "{Char(word[mirror.typed.size])}" }
     type_keys(tab, key)
     press(edit mirror, key)

@@ -1,5 +1,6 @@
 // What the page tests share.
 import test_tabs { BrowserTab, css, open_tab, wait }
+import ./rules/delivery
 import ./rules/grid { Print, line_of }
 import ./rules/helpers { press }
 import ./rules/manuscript { Manuscript }
@@ -94,18 +95,23 @@ pub fn waiting_prints(tab: BrowserTab) -> List<Print> {
     .map(text => Print { square: square_in(text), letter: text.lower_ascii()[0] })
 }
 
-// Reads the prints off the page, and writes one word toward absorbing them. `mirror` is the
-// player's own copy of the writing.
+// Reads the prints off the page, and gives the next word toward absorbing them and delivering any
+// word that's owed. `mirror` is the player's own copy of the writing.
+pub fn good_word(tab: BrowserTab, mirror: Manuscript) -> Text {
+  line = line_of(mirror.quill)
+  plan = planner.find_plan(mirror, line, waiting_prints(tab), delivery.owed(mirror, line))
+    else panic("an unfair line")
+  plan.first()?.text else "a"
+}
+
 pub fn play_good_word(tab: BrowserTab, edit mirror: Manuscript) {
   wait(4s)
-  prints = waiting_prints(tab)
-  plan = planner.find_plan(mirror, line_of(mirror.quill), prints) else panic("an unfair line")
-  keys = "{plan.first()?.text else "a"} "
+  keys = "{good_word(tab, mirror)} "
   type_keys(tab, keys)
   press(edit mirror, keys)
 }
 
-pub fn play_perfectly(tab: BrowserTab) {
-  var mirror = Manuscript()
+// Finishes the page, which so far is as `mirror` is.
+pub fn play_perfectly(tab: BrowserTab, take mirror: Manuscript = Manuscript()) {
   while not mirror.is_full() { play_good_word(tab, edit mirror) }
 }

@@ -14,13 +14,13 @@ import ./score { Tally }
 // What a scribe who plans each line does with the room that the prints and any owed word leave.
 // One who picks words tries some with this many letters, before falling back on the first plan.
 // That plan has the owed word as early as it can go, so picking short words delivers it last.
-pub table Habit           | picks: (Int, Int)? | ends_lines_early: Bool {
-  takes_the_first_plan    | none               | false
-  picks_short_words       | (2, 4)             | false
-  picks_any_word          | (1, 8)             | false
-  picks_long_words        | (7, 8)             | false
-  plans_and_ends_early    | none               | true
-  picks_and_ends_early    | (1, 8)             | true
+pub table Habit        | picks: (Int, Int)? | ends_lines_early: Bool {
+  takes_the_first_plan | none               | false
+  picks_short_words    | (2, 4)             | false
+  picks_any_word       | (1, 8)             | false
+  picks_long_words     | (7, 8)             | false
+  plans_and_ends_early | none               | true
+  picks_and_ends_early | (1, 8)             | true
 }
 
 fn plan_for(page: Manuscript) -> List<Word>? {
@@ -112,7 +112,9 @@ pub fn Careless.take_turn(edit self) -> Answer? {
 
   is_asking = @asks_often and @rng.below(20) == 0
   answer = @attempt(if is_asking { :ask_mouse } else { careless_move(@page, edit @rng) })
-  if @delivers_often and delivery.owed(@page, line_of(@page.quill)) is some(owed) and @rng.below(10) == 0 {
+  if @delivers_often
+      and delivery.owed(@page, line_of(@page.quill)) is some(owed)
+      and @rng.below(10) == 0 {
     _ = @attempt(:whole_word(owed))
   }
 

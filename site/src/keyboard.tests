@@ -1,14 +1,11 @@
-import test_tabs { BoundingBox, BrowserTab, css, open_blank_tab, wait }
-import ./player { begin_own, first_message, screens, text_of, type_keys }
+import test_tabs { BoundingBox, BrowserTab, css, wait }
+import ./player { begin_own, first_message, open_touch_screen, screens, text_of, type_keys }
 import ./stored { store_page }
 
 with test_tabs
 
 test "a phone fits the page and its keys, and can write by taps alone" {
-  tab = open_blank_tab()
-  tab.add_touch_screen()
-  tab.resize(360, 700)
-  tab.visit("/")
+  tab = open_touch_screen((360, 700))
   expect not tab.overflows_horizontally(css("html"))
   keys = tab.bounding_box(css(".keyboard"))
   expect keys.y + keys.height <= 700.0
@@ -23,10 +20,7 @@ test "a phone fits the page and its keys, and can write by taps alone" {
 
 test "each letter has a key that types it" {
   set_time_limit(120s)
-  tab = open_blank_tab()
-  tab.add_touch_screen()
-  tab.resize(360, 700)
-  tab.visit("/")
+  tab = open_touch_screen((360, 700))
   for letters in ["abcdefghijklm", "nopqrstuvwxyz"] {
     for letter in letters.chars { tab.tap(css(".letters button", text: "{letter}")) }
     expect text_of(tab, "#draft") == "Typing “{letters}” at line 1, square 1"
@@ -35,20 +29,14 @@ test "each letter has a key that types it" {
 }
 
 test "a phone on its side shows the first line while a letter is tapped" {
-  tab = open_blank_tab()
-  tab.add_touch_screen()
-  tab.resize(800, 360)
-  tab.visit("/")
+  tab = open_touch_screen((800, 360))
   tab.tap("Letter z")
   expect tab.bounding_box(css("canvas")).y >= 0.0
 }
 
 test "every touch screen can show the whole page and all of its keys at once" {
   set_time_limit(120s)
-  tab = open_blank_tab()
-  tab.add_touch_screen()
-  tab.visit("/")
-  tab.set_frame_rate(4)
+  tab = open_touch_screen()
   for (width, height) in screens {
     tab.resize(width, height)
     (page, keys) = (tab.bounding_box(css("canvas")), tab.bounding_box(css(".keyboard")))
@@ -58,14 +46,6 @@ test "every touch screen can show the whole page and all of its keys at once" {
     // Shrinking them out of use doesn't count.
     expect page.width >= 280.0 and tab.bounding_box("Letter q").width >= 24.0
   }
-}
-
-fn open_touch_screen() -> BrowserTab {
-  tab = open_blank_tab()
-  tab.add_touch_screen()
-  tab.visit("/")
-  tab.set_frame_rate(4)
-  tab
 }
 
 fn is_in_view(box: BoundingBox, width: Int, height: Int) -> Bool {

@@ -1,9 +1,9 @@
 // What a player would read on the canvas.
-import test_tabs { BrowserTab, TestColor, becomes_true, css, open_blank_tab, wait }
+import test_tabs { BrowserTab, TestColor, becomes_true, css, wait }
 import ./picture { Picture }
 import ./player {
-  first_message, open_commission, open_game, open_with_prints, play_good_word, screens, type_keys,
-  waiting_prints,
+  first_message, open_commission, open_game, open_touch_screen, open_with_prints, play_good_word,
+  screens, type_keys, waiting_prints,
 }
 import ./reader { Hand, Mark, Reader, contrast, difference }
 import ./rules/grid { Print }
@@ -133,10 +133,7 @@ test "on a phone, the numbers are dark, and at least ten pixels in size" {
 
 test "on every screen, a number is dark, large enough, inside its square and unlike any writing" {
   set_time_limit(300s)
-  tab = open_blank_tab()
-  tab.add_touch_screen()
-  tab.visit("/")
-  tab.set_frame_rate(4)
+  tab = open_touch_screen()
   wait(5s)
   for (width, height) in screens {
     tab.resize(width, height)
@@ -199,11 +196,7 @@ test "only the word that delivers a line's turns red, and not until it's inked" 
 
 test "in the saved picture, each delivered word is red and underlined, and no other is" {
   set_time_limit(300s)
-  tab = open_blank_tab()
-  tab.add_touch_screen()
-  tab.resize(390, 700)
-  tab.visit("/")
-  tab.set_frame_rate(4)
+  tab = open_touch_screen((390, 700))
 
   // The N will be gilded, and the S will be a blot in "cream".
   come_back_to(tab, page_with([print_at('n', 1, 13), print_at('s', 4, 4)], first_message))

@@ -1,5 +1,5 @@
 // What the page tests share.
-import test_tabs { BrowserTab, css, open_tab, wait }
+import test_tabs { BrowserTab, css, open_blank_tab, open_tab, wait }
 import ./rules/delivery
 import ./rules/grid { Print, line_of }
 import ./rules/helpers { press }
@@ -15,6 +15,15 @@ pub const screens: List<(Int, Int)> = [
 
 pub fn open_game() -> BrowserTab {
   tab = open_tab("/")
+  tab.set_frame_rate(4)
+  tab
+}
+
+pub fn open_touch_screen(size: (Int, Int)? = none) -> BrowserTab {
+  tab = open_blank_tab()
+  tab.add_touch_screen()
+  if size is some((width, height)) { tab.resize(width, height) }
+  tab.visit("/")
   tab.set_frame_rate(4)
   tab
 }

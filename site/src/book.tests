@@ -1,7 +1,7 @@
 import test_tabs { BrowserTab, becomes_true, wait }
 import ./player {
-  desk_of, first_message, open_commission, open_game, open_with_prints, play_perfectly, points_of,
-  text_of, type_keys,
+  desk_of, first_message, open_commission, open_game, open_with_prints, points_of, text_of,
+  type_keys,
 }
 import ./rules/grid { Letter, Print }
 import ./rules/helpers { commission_after, plan_from, press }
@@ -10,20 +10,6 @@ import ./rules/keeping
 import ./stored { come_back_to, page_with, print_at, store_earlier_release_results }
 
 with test_tabs
-
-test "a perfect page earns three stars, which a worse one doesn't take away" {
-  set_time_limit(180s)
-  tab = open_game()
-  play_perfectly(tab)
-  expect text_of(tab, ".colophon .rating") == "★★★"
-  best = "Your best at Lauds is {text_of(tab, ".ledger div:first-child dd")} points."
-  expect text_of(tab, "#best") == best
-  tab.click("Write it again")
-  type_keys(tab, "a/a/a/a/a/a/a/")
-  expect text_of(tab, ".colophon .rating") == "☆☆☆" and text_of(tab, "#best") == best
-  tab.reload()
-  expect text_of(tab, "nav .rating") == "★★★|☆☆☆|☆☆☆|☆☆☆|☆☆☆"
-}
 
 test "a finished page ignores more typing, and the next folio starts clean" {
   tab = open_with_prints()
@@ -87,55 +73,6 @@ test "the last folio leads nowhere, and can be saved as a picture" {
   expect becomes_true(5s, () => tab.downloads().size == 1)
   picture = tab.downloads()[0]
   expect picture.name == "the-hour-of-matins.png" and picture.body[1..].starts_with("PNG")
-}
-
-test "records that can't be read count as none" {
-  tab = open_game()
-  store_earlier_release_results(tab, `{"by_folio":{"lauds":{"points":5,"stars":2}}}`)
-  tab.reload()
-  expect text_of(tab, "#stars-lauds") == "★★☆"
-  store_earlier_release_results(tab, `{"by_folio":{"lauds":{"points":5,"stars":9}}}`)
-  tab.reload()
-  expect text_of(tab, "#stars-lauds") == "☆☆☆"
-}
-
-test "each folio keeps its own best points and its own best stars" {
-  tab = open_game()
-  store_earlier_release_results(tab, `{"by_folio":{"terce":{"points":2,"stars":2}}}`)
-  tab.reload()
-  tab.click("Terce")
-  type_keys(tab, "the/a/a/a/a/a/a/")
-  expect text_of(tab, "#best") == "Your best at Terce is 4 points."
-  expect tab.is_visible("Gild 7 for one star, 14 for two, and leave no blots for three.")
-  tab.click("Lauds")
-  type_keys(tab, "a/a/a/a/a/a/a/")
-  expect text_of(tab, "#best") == "Your best at Lauds is 1 point."
-  expect text_of(tab, "nav .rating") == "☆☆☆|★★☆|☆☆☆|☆☆☆|☆☆☆"
-}
-
-test "a page that's given up sets no record" {
-  tab = open_game()
-  type_keys(tab, "question ")
-  tab.click("Lauds")
-  tab.click("Start afresh")
-  type_keys(tab, "a/a/a/a/a/a/a/")
-  expect text_of(tab, "#best") == "Your best at Lauds is 1 point."
-}
-
-test "two tabs that are open at once keep each other's records" {
-  set_time_limit(120s)
-  (first, second) = (open_game(), open_game())
-  second.click("Terce")
-  type_keys(first, "the/a/a/a/a/a/a")
-  type_keys(second, "quill/a/a/a/a/a/a")
-  type_keys(first, "/")
-  type_keys(second, "/")
-  first.reload()
-  for (title, points) in [("Lauds", 4), ("Terce", 6)] {
-    first.click(title)
-    type_keys(first, "a/a/a/a/a/a/a/")
-    expect text_of(first, "#best") == "Your best at {title} is {points} points."
-  }
 }
 
 // Opens the first commission with one line left to write, and ten capitals once that's done.

@@ -290,6 +290,22 @@ test "a tab that's only looked at neither replaces the played one's prints, nor 
   ])
 }
 
+test "a page and results that were stored before there were commissions still open" {
+  tab = open_game()
+  kept = """
+    \{"page":\{"folio":"terce","written":[\{"start":0,"text":"never"}],"quill":6,"typed":"ca",
+    "prints":[\{"square":11,"letter":108}],"cheeses":2,"paid_line":0},
+    "changed_at":"2027-01-01T00:00:00Z"}
+    """
+  store_page(tab, kept)
+  store_earlier_release_results(tab, `{"by_folio":{"lauds":{"points":60,"stars":1}}}`)
+  tab.reload()
+  expect text_of(tab, "[aria-current=true]") == "Terce ☆☆☆"
+    and text_of(tab, "#stars-lauds") == "★☆☆"
+  expect text_of(tab, "#lines li") == "never" and text_of(tab, ".ledger dd") == "5|0 of 14|0"
+  expect tab.is_visible("Ask the mouse (2 left)")
+}
+
 test "a page that's damaged or against the rules gives way to a fresh Lauds, and the stars stay" {
   set_time_limit(300s)
   tab = open_game()

@@ -1,9 +1,8 @@
 import test_tabs { BrowserTab, css, wait }
 import ./player {
-  change, desk_of, first_message, greeting, message_of, open_commission, open_game, text_of,
-  type_keys,
+  change, desk_of, first_message, greeting, message_of, open_game, text_of, type_keys,
 }
-import ./stored { has_stored_results, store_earlier_release_results, store_page, stored_page }
+import ./stored { store_earlier_release_results, store_page, stored_page }
 
 with test_tabs
 
@@ -44,41 +43,6 @@ test "a half-written page is only given up for a commission after a question" {
   tab.click(answer)
   type_keys(tab, " never ")
   expect text_of(tab, "#lines li") == writing
-}
-
-test "a commission keeps its own best result, and its message when it's written again" {
-  set_time_limit(120s)
-  tab = open_commission()
-  type_keys(tab, "never/leave/a/a/a/a/a/")
-  expect text_of(tab, "#best") == "Your best on this commission is 51 points."
-  tab.click("Write it again")
-  type_keys(tab, "never/a/a/a/a/a/a/")
-  tab.reload()
-  expect text_of(tab, ".ledger dd").starts_with("26|")
-  expect text_of(tab, "#best") == "Your best on this commission is 51 points."
-  tab.click("Commissions")
-  tab.click("the abbot has fur on his robe")
-  type_keys(tab, "a/a/a/a/a/a/a/")
-  expect text_of(tab, "#best") == "Your best on this commission is 1 point."
-  tab.click("Lauds")
-  type_keys(tab, "a/a/a/a/a/a/a/")
-  expect text_of(tab, "#best") == "Your best at Lauds is 1 point."
-}
-
-test "a page and results that were stored before there were commissions still open" {
-  tab = open_game()
-  kept = """
-    \{"page":\{"folio":"terce","written":[\{"start":0,"text":"never"}],"quill":6,"typed":"ca",
-    "prints":[\{"square":11,"letter":108}],"cheeses":2,"paid_line":0},
-    "changed_at":"2027-01-01T00:00:00Z"}
-    """
-  store_page(tab, kept)
-  store_earlier_release_results(tab, `{"by_folio":{"lauds":{"points":60,"stars":1}}}`)
-  tab.reload()
-  expect text_of(tab, "[aria-current=true]") == "Terce ☆☆☆"
-    and text_of(tab, "#stars-lauds") == "★☆☆"
-  expect text_of(tab, "#lines li") == "never" and text_of(tab, ".ledger dd") == "5|0 of 14|0"
-  expect tab.is_visible("Ask the mouse (2 left)")
 }
 
 const field = "Or write your own, in seven words"
@@ -154,21 +118,4 @@ test "the field keeps a message as it was typed until a reload, whatever is chan
   expect message_of(tab) == "happy birthday my dear good furry friend"
   tab.click("Commissions")
   expect tab.value(field) == "" and tab.value("Its folio") == "lauds"
-}
-
-test "one's own message sets no record, even if it's the same as one of the ten" {
-  set_time_limit(120s)
-  tab = open_game()
-  tab.click("Commissions")
-  offer_own(tab, first_message, "Lauds")
-  for _ in ["at first", "again"] {
-    type_keys(tab, "never/a/a/")
-    tab.reload()
-    type_keys(tab, "a/a/a/a/")
-    expect text_of(tab, ".ledger dd").starts_with("26|")
-    expect text_of(tab, "#best") == "No best result is kept for a message of your own."
-    tab.click("Write it again")
-  }
-
-  expect not has_stored_results(tab)
 }

@@ -1,4 +1,4 @@
-import test_tabs { BrowserTab }
+import test_tabs { BrowserTab, wait }
 import ./player { begin_own, open_game, open_with_prints, text_of, type_keys }
 
 with test_tabs
@@ -8,6 +8,24 @@ fn hold(tab: BrowserTab, key: Str) {
   tab.key_down(key)
   for _ in 0..2 { tab.key_repeat(key) }
   tab.key_up(key)
+}
+
+// No print can land in the first three squares, which are all that the points here depend on.
+test "README.md's first line goes as it says, however far the cat has got" {
+  set_time_limit(120s)
+  pause = each(0s, 1s, 5s)
+  tab = open_game()
+  wait(pause)
+  type_keys(tab, "my ")
+  expect text_of(tab, ".ledger dd") == "2|0 of 10|0"
+  wait(pause)
+  type_keys(tab, "zz")
+  expect text_of(tab, "#remark") == "No listed word starts with “zz”."
+  tab.press("escape")
+  wait(pause)
+  type_keys(tab, "cat/")
+  expect text_of(tab, "#lines li") == "my cat"
+  expect not text_of(tab, "#prints-waiting li").contains("line 1,")
 }
 
 test "words are typed in reading order, and one that's too long moves down" {
